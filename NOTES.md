@@ -1,0 +1,19 @@
+# Notes
+
+## Open questions about the spec
+- **Which delays are counted?** "The delays created" could be those written in the eager program, or
+  those made as it runs. Both are printed. The run is of the function `main`.
+- **What does "without the analysis" delay?** Every argument and `let` that has something to
+  compute. A constant, a name, a pair or a list cell is already a value, so it's passed as it is in
+  both translations, and only its parts are delayed.
+- **Does `error(…)` count as returning?** No. So a program that has no value when it's run lazily may
+  fail with another error after translation, or never end. The spec only speaks of programs that
+  return a value.
+
+## Rules that must always hold
+1. A program that returns a value lazily returns the same value after translation.
+2. An argument is evaluated early only when the function can't return without it.
+3. A delayed value is computed at most once, however often it's used.
+4. The eager program that's printed is the one that was counted: it reads back unchanged, and runs.
+5. The analysis never makes a program that returns create more delays, or make more calls.
+6. A mistake in a program gets a message and an exit code, and never a crash or a wrong number.
