@@ -1,0 +1,312 @@
+// Reads a lazy or an eager program, and resolves its names.
+import ./syntax { Dialect, Expr, Function, FunctionId, Level, Names, Operator, Program }
+import ./tokens { SyntaxError, Token }
+
+// Every pass recurses over the tree, so its depth has to be limited for the stack's sake.
+const max_lazy_depth = 2_000
+
+// The translation may put a `delay` or a `force` around each level.
+table max_tree_depth(dialect: Dialect) -> Int {
+  :lazy  => max_lazy_depth
+  :eager => 2 * max_lazy_depth
+}
+
+data Signature { id: FunctionId, parameter_count: Size }
+
+type Parser {
+  dialect: Dialect,
+  tokens: List<Token>,
+  at: Size = 0,
+  signatures: Map<Text, Signature> = Map(),
+  scope: List<Text> = [],
+  nesting: Size = 0,
+}
+
+pub fn parse(source: Str, dialect: Dialect) -> Program {
+  var parser = Parser { dialect, tokens: tokens.split(source) }
+  parser.declare_functions()
+
+  var functions = List<Function>()
+  while parser.next().kind is not :end { functions.push(parser.function()) }
+  Program { functions }
+}
+
+// Reads every heading first, so that a function can call one that comes after it.
+fn Parser.declare_functions(edit self) {
+  for start in 0..@tokens.size {
+    if @tokens[start].text != "fun" { continue }
+    @at = start
+    (name, parameters) = @heading()
+    if @signatures.has(name) { fail @error_at(start + 1, "`{name}` is already defined") }
+    @signatures[name] = Signature { id: @signatures.size, parameter_count: parameters.size }
+  }
+
+  @at = 0
+}
+
+fn Parser.heading(edit self) -> (Text, List<Text>) {
+  @skip("fun")
+  name = @name()
+  @skip("(")
+  var parameters = List<Text>()
+  while @has_item(parameters.size, ")") { parameters.push(@new_name(parameters)) }
+  @skip("=")
+  (name, parameters)
+}
+
+fn Parser.function(edit self) -> Function {
+  start = @at
+  (name, parameters) = @heading()
+  @scope = parameters
+  limit = max_tree_depth(@dialect)
+  too_deep = @error_at(start + 1, "`{name}` is nested more than {limit.with_commas()} levels deep")
+  body = @expression(:open) catch TooDeep {} { fail too_deep }
+  if is_deeper_than(body, limit) { fail too_deep }
+  Function { name, parameters, body }
+}
+
+// A chain such as `a + b + c`, or a list in brackets, is deeper than the calls that parsed it.
+fn is_deeper_than(expr: Expr, limit: Int) -> Bool {
+  var is_deeper = limit == 0
+  expr.each_child((child, _) => is_deeper = is_deeper or is_deeper_than(child, limit - 1))
+  is_deeper
+}
+
+// Reads an expression, and stops at any operator that's looser than `loosest`.
+fn Parser.expression(edit self, loosest: Level) -> Expr {
+  // A level of a lazy program is printed with at most a `delay` and a pair of parentheses.
+  if @nesting == 3 * max_lazy_depth { fail TooDeep {} }
+  @nesting += 1
+  expr = @operators(loosest)
+  @nesting -= 1
+  expr
+}
+
+fn Parser.operators(edit self, loosest: Level) -> Expr {
+  var left = @operand()
+  loop {
+    if @eat_at("or", :either, loosest) {
+      left = :branch(left, :constant(:truth(true)), @expression(:either))
+    } else if @eat_at("and", :both, loosest) {
+      left = :branch(left, @expression(:both), :constant(:truth(false)))
+    } else if @eat_at("::", :cell, loosest) {
+      left = :join(:cell, left, @expression(:cell))
+    } else if @next_operator() is some(operator)
+        and @eat_at(operator.symbol, operator.level, loosest) {
+      left = :operation(operator, left, @expression(operator.level.tighter()))
+      if operator.level is :comparison and @next_operator() is not none {
+        fail @error_at(@at, "comparisons don't chain, so join them with `and`")
+      }
+    } else {
+      return left
+    }
+  }
+}
+
+fn Parser.operand(edit self) -> Expr {
+  match @next().kind {
+    :number => @number("")
+    :name => @variable_or_call()
+    :symbol | :keyword => @compound()
+    :message | :end => fail @unexpected("an expression")
+  }
+}
+
+fn Parser.compound(edit self) -> Expr {
+  if @eat("true") { return :constant(:truth(true)) }
+  if @eat("false") { return :constant(:truth(false)) }
+  if @eat("(") { return @group_or_pair() }
+  if @eat("[") { return @list() }
+  if @eat("if") { return @branch() }
+  if @eat("let") { return @bind() }
+  if @eat("case") { return @case_arms() }
+  if @eat("error") { return @error_call() }
+  if @eat("delay") { return :delay(@eager_operand()) }
+  if @eat("force") { return :force(@eager_operand()) }
+  if @eat("not") {
+    return :branch(@expression(:negation), :constant(:truth(false)), :constant(:truth(true)))
+  }
+
+  if not @eat("-") { fail @unexpected("an expression") }
+  if @next().kind is :number { return @number("-") }
+  :operation(:subtract, :constant(:number(0)), @expression(:atom))
+}
+
+fn Parser.number(edit self, sign: Str) -> Expr {
+  number =
+    "{sign}{@next().text}".to_int() else fail @error_at(@at, "this number doesn't fit in 64 bits")
+  @at += 1
+  :constant(:number(number))
+}
+
+fn Parser.variable_or_call(edit self) -> Expr {
+  start = @at
+  name = @name()
+  if not @eat("(") {
+    if name != "_" and @scope.find_last_where(other => other == name) is some(slot) {
+      return :variable(slot)
+    }
+
+    hint = if @signatures.has(name) { ", and a function can only be called" } else { "" }
+    fail @error_at(start, "there's no variable `{name}`{hint}")
+  }
+
+  signature = @signatures.get(name) else fail @error_at(start, "there's no function `{name}`")
+  arguments = @items(")")
+  if arguments.size != signature.parameter_count {
+    expected = signature.parameter_count.with_noun("argument", "arguments")
+    fail @error_at(start, "`{name}` takes {expected}, but is given {arguments.size}")
+  }
+
+  :call(signature.id, arguments)
+}
+
+fn Parser.group_or_pair(edit self) -> Expr {
+  var expr = @expression(:open)
+  if @eat(",") { expr = :join(:pair, expr, @expression(:open)) }
+  @skip(")")
+  expr
+}
+
+fn Parser.list(edit self) -> Expr {
+  var items = @items("]"), list = Expr.constant(:empty)
+  while items.pop() is some(item) { list = :join(:cell, item, list) }
+  list
+}
+
+fn Parser.branch(edit self) -> Expr {
+  condition = @expression(:open)
+  @skip("then")
+  if_true = @expression(:open)
+  @skip("else")
+  :branch(condition, if_true, @expression(:open))
+}
+
+fn Parser.bind(edit self) -> Expr {
+  name = @name()
+  @skip("=")
+  value = @expression(:open)
+  @skip("in")
+  :bind(name, value, @expression_with([name]))
+}
+
+fn Parser.case_arms(edit self) -> Expr {
+  subject = @expression(:open)
+  @skip("of")
+  _ = @eat("|")
+  if @eat("(") {
+    names = @names(",")
+    @skip(")")
+    return :split_pair(subject, names, @arm(names))
+  }
+
+  if @next().text == "[" {
+    if_empty = @empty_arm()
+    @skip("|")
+    names = @names("::")
+    return :split_list(subject, if_empty, names, @arm(names))
+  }
+
+  names = @names("::")
+  if_cell = @arm(names)
+  @skip("|")
+  :split_list(subject, @empty_arm(), names, if_cell)
+}
+
+fn Parser.empty_arm(edit self) -> Expr {
+  for symbol in ["[", "]", "->"] { @skip(symbol) }
+  @expression(:open)
+}
+
+fn Parser.arm(edit self, names: Names) -> Expr {
+  @skip("->")
+  @expression_with([names.first, names.second])
+}
+
+fn Parser.names(edit self, separator: Str) -> Names {
+  first = @name()
+  @skip(separator)
+  Names { first, second: @new_name([first]) }
+}
+
+fn Parser.expression_with(edit self, names: [Text]) -> Expr {
+  outer_size = @scope.size
+  @scope.extend(names)
+  expr = @expression(:open)
+  @scope.truncate(outer_size)
+  expr
+}
+
+fn Parser.error_call(edit self) -> Expr {
+  @skip("(")
+  if @next().kind is not :message { fail @unexpected("a message in quotes") }
+  message: Text = @next().text.trim_chars("\"")
+  @at += 1
+  @skip(")")
+  :error(message)
+}
+
+// Reads what follows a `delay` or a `force`.
+fn Parser.eager_operand(edit self) -> Expr {
+  if @dialect is :lazy {
+    fail @error_at(@at - 1, "`delay` and `force` belong in an eager program, and not in a lazy one")
+  }
+
+  @skip("(")
+  expr = @expression(:open)
+  @skip(")")
+  expr
+}
+
+fn Parser.items(edit self, closer: Str) -> List<Expr> {
+  var items = List<Expr>()
+  while @has_item(items.size, closer) { items.push(@expression(:open)) }
+  items
+}
+
+// Reads the comma before a list's next item, or else the list's closing bracket.
+fn Parser.has_item(edit self, items_so_far: Size, closer: Str) -> Bool {
+  if @eat(closer) { return false }
+  if items_so_far > 0 and not @eat(",") { fail @unexpected("`,` or `{closer}`") }
+  true
+}
+
+fn Parser.name(edit self) -> Text {
+  if @next().kind is not :name { fail @unexpected("a name") }
+  @at += 1
+  @tokens[@at - 1].text
+}
+
+fn Parser.new_name(edit self, taken: [Text]) -> Text {
+  name = @name()
+  if name != "_" and taken.has(name) { fail @error_at(@at - 1, "`{name}` is used twice") }
+  name
+}
+
+fn Parser.next(self) -> read Token { @tokens[@at] }
+
+fn Parser.next_operator(self) -> Operator? {
+  Operator.all.first_where(operator => operator.symbol == @next().text)
+}
+
+fn Parser.eat(edit self, text: Str) -> Bool {
+  if @next().text != text { return false }
+  @at += 1
+  true
+}
+
+fn Parser.eat_at(edit self, text: Str, level: Level, loosest: Level) -> Bool {
+  not level.is_looser_than(loosest) and @eat(text)
+}
+
+fn Parser.skip(edit self, text: Str) {
+  if not @eat(text) { fail @unexpected("`{text}`") }
+}
+
+fn Parser.unexpected(self, expected: Str) -> SyntaxError {
+  @error_at(@at, "expected {expected}, but found {@next().description()}")
+}
+
+fn Parser.error_at(self, at: Size, take message: Text) -> SyntaxError {
+  SyntaxError { offset: @tokens[at].offset, message }
+}

@@ -1,0 +1,60 @@
+fn body_of(text: Str) -> Expr { parse("fun f(a, b, c) = {text}", :lazy).functions[0].body }
+
+// Returns the message for a lazy program's mistake, after the text where it points.
+fn mistake(source: Str) -> Text {
+  _ = parse(source, :lazy) catch e { return "{source[e.offset..].first_bytes(4)}: {e.message}" }
+  "none"
+}
+
+expect body_of("a + b * c") == :operation(:add, :variable(0), body_of("b * c"))
+expect body_of("a - b - c") == body_of("(a - b) - c")
+expect body_of("a + 1 :: b :: c") == body_of("(a + 1) :: (b :: c)")
+expect body_of("[a, b]") == body_of("a :: b :: []")
+expect body_of("-a * b") == body_of("(0 - a) * b")
+expect body_of("-9223372036854775808") == :constant(:number(Int.min_value()))
+
+expect body_of("a or not b < 1 and c")
+  == body_of("if a then true else if (if b < 1 then false else true) then c else false")
+
+expect body_of("case a of x :: y -> y | [] -> b") == body_of("case a of | [] -> b | x :: y -> y")
+
+test "a name means its nearest binding, and a `let` doesn't see itself" {
+  expect body_of("let a = a in a") == :bind("a", :variable(0), :variable(3))
+  expect body_of("case a of (_, b) -> b")
+    == :split_pair(:variable(0), Names { first: "_", second: "b" }, :variable(4))
+}
+
+test "a function can call a later one" {
+  expect parse("fun f() = g(1) fun g(x) = x", :lazy).functions[0].body
+    == :call(1, [:constant(:number(1))])
+}
+
+test "only an eager program has delay and force" {
+  source = "fun f(x) = force(delay(x))"
+  expect parse(source, :eager).functions[0].body == :force(:delay(:variable(0)))
+  expect mistake(source).starts_with("forc: `delay` and `force` belong in an eager program")
+}
+
+test "each mistake is named where it is" {
+  expect mistake("fun f() = 1 fun f() = 2") == "f() : `f` is already defined"
+  expect mistake("fun f(x, x) = 1") == "x) =: `x` is used twice"
+  expect mistake("fun f(_, _) = _") == "_: there's no variable `_`"
+  expect mistake("fun f() = (let x = 1 in x) + x") == "x: there's no variable `x`"
+  expect mistake("fun f(x) = f(f)")
+    == "f): there's no variable `f`, and a function can only be called"
+  expect mistake("fun f(g) = g(1)") == "g(1): there's no function `g`"
+  expect mistake("fun f(x) = f(1, 2)") == "f(1,: `f` takes 1 argument, but is given 2"
+  expect mistake("fun f() = 1 < 2 < 3") == "< 3: comparisons don't chain, so join them with `and`"
+  expect mistake("fun f() = 9223372036854775808") == "9223: this number doesn't fit in 64 bits"
+  expect mistake("fun f() = [1 2]") == "2]: expected `,` or `]`, but found `2`"
+  expect mistake("fun f() = 1 +") == ": expected an expression, but found the end of the file"
+  expect mistake("fun f(x) = case x of [] -> 1") == ": expected `|`, but found the end of the file"
+}
+
+test "a tree that's too deep is refused, however it's written" {
+  refusal = "f() : `f` is nested more than 2,000 levels deep"
+  expect mistake("fun f() = 1{" + 1".repeat(1_999)}") == "none"
+  expect mistake("fun f() = 1{" + 1".repeat(2_000)}") == refusal
+  expect mistake("fun f() = [1{", 1".repeat(100_000)}]") == refusal
+  expect mistake("fun f() = {"(".repeat(100_000)}") == refusal
+}
