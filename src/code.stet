@@ -1,0 +1,173 @@
+// Turns an eager program into instructions for the machine. They work on a stack of values, where
+// each running function or delay has a frame that starts with its arguments or captured variables.
+import ./syntax { Constant, Expr, FunctionId, Operator, Program, Shape, Slot }
+
+pub type Instruction =
+  | push(Constant)
+  | load(offset: Size)  // pushes a copy of a value in the frame
+  | operate(Operator)
+  | jump(to: Size)
+  | jump_unless(to: Size)
+  | join(Shape)
+  | split_pair
+  | split_list(if_empty: Size)
+  | unbind(count: Size)  // removes the values that are under the top one
+  | call(FunctionId, arguments: Size)
+  | tail_call(FunctionId, arguments: Size)
+  | leave
+  | delay(captured: Size, end: Size)  // the delay's own code follows, as far as `end`
+  | force
+  | error(message: Size)
+
+pub data Code {
+  instructions: List<Instruction> = [],
+  entries: List<Size> = [],  // where each function starts
+  messages: List<Text> = [],
+}
+
+// The frame that's being compiled.
+type Frame {
+  offsets: List<Size?>,  // where each variable is, or none if a delay didn't capture it
+  height: Size,
+}
+
+// In tail position the code leaves the frame, so a loop that's written as recursion uses no stack.
+type Position = tail | inner
+
+pub fn compile(program: Program) -> Code {
+  var code = Code {}
+  for function in program.functions {
+    code.entries.push(code.instructions.size)
+    height = function.parameters.size
+    var frame = Frame { offsets: List.filled_by(height, slot => some(slot)), height }
+    code.add(function.body, edit frame, :tail)
+  }
+
+  code
+}
+
+pub fn Code.function_at(self, position: Size) -> FunctionId {
+  @entries.find_last_where(entry => entry <= position) else panic("all code is in a function")
+}
+
+// Adds code that pushes the expression's value.
+fn Code.add(edit self, expr: Expr, edit frame: Frame, position: Position) {
+  height = frame.height
+  var is_on_top = true  // Otherwise each path has ended with a call or an expression in `position`.
+  match expr {
+    :constant(constant) => @emit(:push(constant))
+    :variable(slot) => @emit(:load(frame.offset_of(slot)))
+    :operation(operator, left, right) => {
+      @add(left, edit frame, :inner)
+      @add(right, edit frame, :inner)
+      @emit(:operate(operator))
+    }
+    :branch(condition, if_true, if_false) => {
+      test = @add_subject(condition, edit frame)
+      @add(if_true, edit frame, position)
+      frame.height = height
+      @instructions[test] = :jump_unless(@add_alternative(if_false, edit frame, position))
+      is_on_top = false
+    }
+    :bind(_, value, body) => {
+      @add(value, edit frame, :inner)
+      frame.height = height
+      @add_with(1, body, edit frame, position)
+      is_on_top = false
+    }
+    :join(shape, first, second) => {
+      @add(first, edit frame, :inner)
+      @add(second, edit frame, :inner)
+      @emit(:join(shape))
+    }
+    :split_pair(pair, _, body) => {
+      test = @add_subject(pair, edit frame)
+      @instructions[test] = :split_pair
+      @add_with(2, body, edit frame, position)
+      is_on_top = false
+    }
+    :split_list(list, if_empty, _, if_cell) => {
+      test = @add_subject(list, edit frame)
+      @add_with(2, if_cell, edit frame, position)
+      frame.height = height
+      @instructions[test] = :split_list(@add_alternative(if_empty, edit frame, position))
+      is_on_top = false
+    }
+    :call(function, arguments) => {
+      for argument in arguments { @add(argument, edit frame, :inner) }
+      count = arguments.size
+      @emit(if position is :tail { :tail_call(function, count) } else { :call(function, count) })
+      is_on_top = false
+    }
+    :error(message) => {
+      @emit(:error(@messages.size))
+      @messages.push(message)
+    }
+    :delay(body) => @add_delay(body, frame)
+    :force(inner) => {
+      @add(inner, edit frame, :inner)
+      @emit(:force)
+    }
+  }
+
+  if is_on_top and position is :tail { @emit(:leave) }
+  frame.height = height + 1
+}
+
+// Adds an expression, and leaves room for the instruction that pops and inspects its value.
+fn Code.add_subject(edit self, subject: Expr, edit frame: Frame) -> Size {
+  @add(subject, edit frame, :inner)
+  frame.height -= 1
+  @reserve()
+}
+
+// Adds the second of two paths, which the first one jumps over, and returns where it starts.
+fn Code.add_alternative(edit self, expr: Expr, edit frame: Frame, position: Position) -> Size {
+  jump = @reserve()
+  @add(expr, edit frame, position)
+  @instructions[jump] = :jump(@instructions.size)
+  jump + 1
+}
+
+// Adds an expression in whose scope the last `count` values that were pushed are new variables.
+fn Code.add_with(edit self, count: Size, body: Expr, edit frame: Frame, position: Position) {
+  for index in 0..count { frame.offsets.push(frame.height + index) }
+  frame.height += count
+  @add(body, edit frame, position)
+  if position is :inner { @emit(:unbind(count)) }
+  frame.offsets.truncate(frame.offsets.size - count)
+}
+
+// A delay captures only the variables that it uses, so that it keeps nothing else alive.
+fn Code.add_delay(edit self, body: Expr, outer: Frame) {
+  var used = Set<Slot>()
+  add_variables(body, outer.offsets.size, edit used)
+
+  var frame = Frame { offsets: List.filled(outer.offsets.size, none), height: 0 }
+  for slot in used {
+    @emit(:load(outer.offset_of(slot)))
+    frame.offsets[slot] = frame.height
+    frame.height += 1
+  }
+
+  start = @reserve()
+  @add(body, edit frame, :tail)
+  @instructions[start] = :delay(used.size, @instructions.size)
+}
+
+fn add_variables(expr: Expr, scope_size: Size, edit used: Set<Slot>) {
+  if expr is :variable(slot) and slot < scope_size { used.add(slot) }
+  expr.each_child((child, _) => add_variables(child, scope_size, edit used))
+}
+
+fn Code.emit(edit self, instruction: Instruction) { @instructions.push(instruction) }
+
+// Adds a placeholder for an instruction whose target isn't known yet.
+fn Code.reserve(edit self) -> Size {
+  @emit(:leave)
+  @instructions.size - 1
+}
+
+fn Frame.offset_of(self, slot: Slot) -> Size {
+  @offsets[slot] else panic("a delay captures each variable that it uses")
+}

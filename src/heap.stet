@@ -1,0 +1,92 @@
+// Where a running program keeps its pairs, list cells and delays. This is the only module that can
+// hand out a delay's work, and it hands it out once.
+import ./syntax { Constant, Shape }
+
+pub type Address = Size
+pub type Value = constant(Constant) | joined(Shape, Address) | delay(Address)
+
+// What a delay has postponed: where its code starts, and the variables that the code uses.
+pub data Work { entry: Size, captured: List<Value> }
+
+// What forcing a delay finds.
+pub type Forced = computed(Value) | postponed(Work)
+
+// A delay goes from waiting to running to done, and never back. Its serial number tells it from
+// every other delay of the run.
+type Cell = parts(Value, Value) | waiting(serial: Size, Work) | running | done(Value)
+
+pub type Heap {
+  cells: List<Cell> = [],
+  pub readonly delays_created: Size = 0,
+  pub readonly delays_started: Size = 0,
+  pub readonly most_unforced: Int = 0,
+  started: ProofOnly<List<Size>> = proof_only([]),
+}
+  // No delay is started twice.
+  claim every serial in @started { @started.count(other => other == serial) == 1 }
+  claim every serial in @started { serial < @delays_created }
+  claim every cell in @cells {
+    if cell is :waiting(serial, _) { serial < @delays_created and not @started.has(serial) }
+  }
+  claim every i in 0..@cells.size {
+    every j in 0..i {
+      if @cells[i] is :waiting(a, _) and @cells[j] is :waiting(b, _) { a != b }
+    }
+  }
+
+pub fn Heap.new() -> Heap { Heap {} }
+
+pub fn Heap.join(edit self, shape: Shape, first: Value, second: Value) -> Value {
+  @cells.push(:parts(first, second))
+  :joined(shape, @cells.size - 1)
+}
+
+pub fn Heap.parts(self, address: Address) -> (Value, Value) {
+  :parts(first, second) = @cells[address] else panic("a joined value points at its parts")
+  (first, second)
+}
+
+pub fn Heap.delay(edit self, take work: Work) -> Value {
+  @cells.push(:waiting(@delays_created, work))
+  @delays_created += 1
+  @most_unforced = max(@most_unforced, @delays_created - @delays_started)
+  :delay(@cells.size - 1)
+}
+
+// Whoever is given the work has to run it, and pass its value to `finish`.
+pub fn Heap.force(edit self, address: Address) -> Forced {
+  // Work is only handed out by starting a delay, and a finished delay gives its value.
+  claim match (old @cells)[address] {
+    :waiting(serial, work) => result == :postponed(work) and @started == old @started + [serial]
+    :done(value) => result == :computed(value) and @started == old @started
+    :parts(_, _) | :running => false
+  }
+
+  if @cells[address] is :done(value) { return :computed(value) }
+
+  // A `let` can't refer to itself, so no delay can be forced while it's running.
+  :waiting(serial, work) = replace(edit @cells[address], :running) else panic("it isn't waiting")
+  @started = proof_only(@started + [serial])
+  @delays_started += 1
+  :postponed(work)
+}
+
+pub fn Heap.finish(edit self, address: Address, value: Value) {
+  require @cells[address] is :running
+  claim @cells == (old @cells).with_item_at(address, :done(value))
+
+  @cells[address] = :done(value)
+}
+
+test "a delay gives its work once, and then its value" {
+  var heap = Heap()
+  work = Work { entry: 7, captured: [:constant(:empty)] }
+  :delay(address) = heap.delay(work) else panic("it's a delay")
+  _ = heap.delay(work)
+  expect heap.force(address) == :postponed(work)
+  heap.finish(address, :constant(:number(5)))
+  expect heap.force(address) == :computed(:constant(:number(5)))
+
+  _ = heap.delay(work)
+  expect (heap.delays_created, heap.delays_started, heap.most_unforced) == (3, 1, 2)
+}
