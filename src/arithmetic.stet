@@ -1,0 +1,39 @@
+// What the operators mean, in both languages.
+import ./syntax { Constant, Operator }
+
+pub table Problem  | message: Str {
+  overflow         | "a number doesn't fit in 64 bits"
+  division_by_zero | "division by zero"
+}
+
+// Division rounds down, so a remainder has the divisor's sign.
+pub fn apply(operator: Operator, left: Int, right: Int) -> Constant {
+  if operator is :divide | :remainder and right == 0 { fail Problem.division_by_zero }
+  match operator {
+    :equal => :truth(left == right)
+    :unequal => :truth(left != right)
+    :less => :truth(left < right)
+    :at_most => :truth(left <= right)
+    :greater => :truth(left > right)
+    :at_least => :truth(left >= right)
+    :add => fitted(left.checked_add(right))
+    :subtract => fitted(left.checked_sub(right))
+    :multiply => fitted(left.checked_mul(right))
+    :divide => fitted(if right == -1 { Int(0).checked_sub(left) } else { left.floor_div(right) })
+    :remainder => :number(left.floor_mod(right))
+  }
+}
+
+fn fitted(number: Int?) -> Constant { :number(number else fail Problem.overflow) }
+
+expect apply(:divide, -7, 2) == :number(-4)
+expect apply(:divide, 7, -1) == :number(-7)
+expect apply(:remainder, -7, 2) == :number(1)
+expect apply(:remainder, 7, -2) == :number(-1)
+expect apply(:remainder, Int.min_value(), -1) == :number(0)
+expect apply(:remainder, 1, 0) fails :division_by_zero
+expect apply(:divide, 1, 0) fails :division_by_zero
+expect apply(:divide, Int.min_value(), -1) fails :overflow
+expect apply(:add, Int.max_value(), 1) fails :overflow
+expect apply(:subtract, Int.min_value(), 1) fails :overflow
+expect apply(:multiply, 1 << 32, 1 << 31) fails :overflow

@@ -1,0 +1,241 @@
+// Runs an eager program. Its stack is a list, so a chain of a million delays can be forced.
+import ./arithmetic
+import ./code { Code, Instruction }
+import ./heap { Address, Heap, Value, Work }
+import ./printer
+import ./syntax { FunctionId, Operator, Program, Shape }
+
+pub data Options { max_calls: Int? = none }
+
+pub data Run { value: Text, counts: Counts }
+
+pub data Counts {
+  calls: Size,
+  delays_created: Size,
+  delays_computed: Size,
+  most_unforced: Int,  // the most delays, at one time, that had been created and not yet forced
+}
+
+pub data RunError { message: Text }
+
+// What to go back to when the running function or delay leaves.
+data Caller {
+  position: Size,
+  base: Size,
+  delay: Address?,  // the delay that has to remember the value
+}
+
+// A part of the result that's still to be printed.
+type Piece = text(Text) | value(Value) | rest_of_list(Value)
+
+type Machine {
+  code: Code,
+  options: Options,
+  heap: Heap = Heap(),
+  stack: List<Value> = [],
+  callers: List<Caller> = [],
+  position: Size = 0,  // the next instruction
+  base: Size = 0,      // where the running frame starts in the stack
+  calls: Size = 0,
+  unprinted: List<Piece> = [],
+}
+
+// Calls a function, and forces every part of its value to print it.
+pub fn run(program: Program, function: FunctionId, inputs: [Int], options: Options) -> Run {
+  require inputs.size == program.functions[function].parameters.size
+
+  var machine = Machine { code: code.compile(program), options }
+  for input in inputs { machine.stack.push(:constant(:number(input))) }
+  machine.push_frame(inputs.size, none)
+  machine.position = machine.code.entries[function]
+  value = {
+    result = machine.execute()
+    machine.print(result)
+  } catch error {
+    fail machine.located(error, program)
+  }
+
+  Run { value, counts: machine.counts() }
+}
+
+// Names the function whose code failed, unless it was printing that did.
+fn Machine.located(self, error: RunError, program: Program) -> RunError {
+  if @callers.is_empty() { return error }
+  name = program.functions[@code.function_at(@position - 1)].name
+  RunError { message: "in `{name}`: {error.message}" }
+}
+
+fn Machine.counts(self) -> Counts {
+  Counts {
+    calls: @calls,
+    delays_created: @heap.delays_created,
+    delays_computed: @heap.delays_started,
+    most_unforced: @heap.most_unforced,
+  }
+}
+
+// Runs until the outermost frame leaves, and returns its value.
+fn Machine.execute(edit self) -> Value {
+  while not @callers.is_empty() {
+    @position += 1
+    @step(@code.instructions[@position - 1])
+  }
+
+  @pop()
+}
+
+inline fn Machine.step(edit self, instruction: Instruction) {
+  match instruction {
+    :push(constant) => @stack.push(:constant(constant))
+    :load(offset) => @stack.push(@stack[@base + offset])
+    :operate(operator) => @operate(operator)
+    :jump(to) => @position = to
+    :jump_unless(to) => match @pop() {
+      :constant(:truth(truth)) => if not truth { @position = to }
+      other => fail mismatch("true or false", other)
+    }
+    :join(shape) => @join(shape)
+    :split_pair => match @pop() {
+      :joined(:pair, address) => @push_parts(address)
+      other => fail mismatch("a pair", other)
+    }
+    :split_list(if_empty) => match @pop() {
+      :joined(:cell, address) => @push_parts(address)
+      :constant(:empty) => @position = if_empty
+      other => fail mismatch("a list", other)
+    }
+    :unbind(count) => @stack.remove_range(@stack.size - 1 - count, @stack.size - 1)
+    :call(function, arguments) => {
+      @count_call()
+      @push_frame(arguments, none)
+      @position = @code.entries[function]
+    }
+    :tail_call(function, arguments) => {
+      @count_call()
+      @stack.remove_range(@base, @stack.size - arguments)
+      @position = @code.entries[function]
+    }
+    :leave => @leave()
+    :delay(captured, end) => @delay(captured, end)
+    :force => @force(@pop())
+    :error(message) => fail RunError { message: @code.messages[message] }
+  }
+}
+
+fn Machine.pop(edit self) -> Value { @stack.pop() else panic("an instruction has its operands") }
+
+fn Machine.operate(edit self, operator: Operator) {
+  right = @pop()
+  left = @pop()
+  :constant(:number(a)) = left else fail mismatch("a number for `{operator.symbol}`", left)
+  :constant(:number(b)) = right else fail mismatch("a number for `{operator.symbol}`", right)
+  answer = arithmetic.apply(operator, a, b) catch e { fail RunError { message: e.message } }
+  @stack.push(:constant(answer))
+}
+
+fn Machine.join(edit self, shape: Shape) {
+  second = @pop()
+  first = @pop()
+  @stack.push(@heap.join(shape, first, second))
+}
+
+fn Machine.push_parts(edit self, address: Address) {
+  (first, second) = @heap.parts(address)
+  @stack.push(first)
+  @stack.push(second)
+}
+
+fn Machine.count_call(edit self) {
+  if @options.max_calls is some(limit) and @calls >= limit {
+    fail RunError { message: "stopped after {limit.with_noun("call", "calls")}" }
+  }
+
+  @calls += 1
+}
+
+// Starts a frame with the top `size` values.
+fn Machine.push_frame(edit self, size: Size, delay: Address?) {
+  @callers.push(Caller { position: @position, base: @base, delay })
+  @base = @stack.size - size
+}
+
+fn Machine.leave(edit self) {
+  value = @pop()
+  caller = @callers.pop() else panic("code only runs in a frame")
+  if caller.delay is some(address) { @heap.finish(address, value) }
+  @stack.truncate(@base)
+  @stack.push(value)
+  @position = caller.position
+  @base = caller.base
+}
+
+fn Machine.delay(edit self, captured: Size, end: Size) {
+  work = Work { entry: @position, captured: @stack.split_off(@stack.size - captured) }
+  @stack.push(@heap.delay(work))
+  @position = end
+}
+
+// Pushes what a delay holds, or else starts the frame that will. Any other value is its own result,
+// which is why a constant can be passed where a delay might be.
+fn Machine.force(edit self, value: Value) {
+  :delay(address) = value else return @stack.push(value)
+  match @heap.force(address) {
+    :computed(computed) => @stack.push(computed)
+    :postponed(work) => {
+      @stack.extend(work.captured)
+      @push_frame(work.captured.size, address)
+      @position = work.entry
+    }
+  }
+}
+
+fn Machine.print(edit self, result: Value) -> Text {
+  var out = ""
+  @unprinted.push(:value(result))
+  while @unprinted.pop() is some(piece) {
+    match piece {
+      :text(text) => out.add(text)
+      :value(value) => match @forced(value) {
+        :constant(constant) => out.add(printer.constant_text(constant))
+        :joined(:pair, address) => {
+          (first, second) = @heap.parts(address)
+          out.add("(")
+          @unprinted.extend([:text(")"), :value(second), :text(", "), :value(first)])
+        }
+        :joined(:cell, address) => @print_cell("[", address, edit out)
+        :delay(_) => fail RunError { message: "a delay in the result holds another delay" }
+      }
+      :rest_of_list(rest) => match @forced(rest) {
+        :constant(:empty) => out.add("]")
+        :joined(:cell, address) => @print_cell(", ", address, edit out)
+        other => fail mismatch("a list after `::` in the result", other)
+      }
+    }
+  }
+
+  out
+}
+
+fn Machine.print_cell(edit self, before: Str, address: Address, edit out: Text) {
+  (item, rest) = @heap.parts(address)
+  out.add(before)
+  @unprinted.extend([:rest_of_list(rest), :value(item)])
+}
+
+fn Machine.forced(edit self, value: Value) -> Value {
+  @force(value)
+  @execute()
+}
+
+fn mismatch(expected: Str, found: Value) -> RunError {
+  RunError { message: "expected {expected}, but found {description(found)}" }
+}
+
+fn description(value: Value) -> Text {
+  match value {
+    :constant(constant) => printer.constant_text(constant)
+    :joined(:pair, _) => "a pair"
+    :joined(:cell, _) => "a list"
+    :delay(_) => "a delay that wasn't forced"
+  }
+}

@@ -1,0 +1,56 @@
+import ./parser
+
+fn ran(source: Str) -> Run { run(parser.parse(source, :eager), 0, [], Options {}) }
+
+// Returns the value of an eager expression, or its error.
+fn outcome(body: Str) -> Text {
+  ran("fun f() = {body}").value catch RunError(e) { e.message }
+}
+
+expect outcome("(1 + 2 * 3, [1 < 2, 2 <= 1, 2 > 2, 2 >= 2, 1 == 1, 1 != 1])")
+  == "(7, [true, false, false, true, true, false])"
+
+expect outcome("1 + (case [2, 3] of [] -> 0 | x :: _ -> let y = x in y * y) + 10") == "15"
+expect outcome("1 + (case (2, 3) of (a, b) -> if a > b then a else b)") == "4"
+expect outcome("[delay((1, delay([]))), delay(2) :: delay([3])]") == "[(1, []), [2, 3]]"
+expect outcome("force(1) + force(delay(2))") == "3"
+
+test "an eager program postpones only what it delays" {
+  expect outcome("let x = error(\"no\") in 1") == "in `f`: no"
+  expect outcome("let x = delay(error(\"no\")) in 1") == "1"
+  expect outcome("delay(1) + 1")
+    == "in `f`: expected a number for `+`, but found a delay that wasn't forced"
+}
+
+test "a wrong value is an error" {
+  expect outcome("if 1 then 2 else 3") == "in `f`: expected true or false, but found 1"
+  expect outcome("case [1] of (a, b) -> a") == "in `f`: expected a pair, but found a list"
+  expect outcome("case (1, 2) of [] -> 0 | a :: b -> a")
+    == "in `f`: expected a list, but found a pair"
+  expect outcome("1 :: 2") == "expected a list after `::` in the result, but found 2"
+  expect outcome("delay(delay(1))") == "a delay in the result holds another delay"
+  expect outcome("g() + 1 fun g() = 1 / 0") == "in `g`: division by zero"
+}
+
+test "a delay is computed once, however often it's forced" {
+  result = ran("fun f() = let x = delay(g()) in (force(x) + force(x), x) fun g() = 21")
+  expect result.value == "(42, 21)"
+  expect result.counts
+    == Counts { calls: 1, delays_created: 1, delays_computed: 1, most_unforced: 1 }
+}
+
+test "a long chain of delays can be forced" {
+  result = ran("""
+    fun f() = count(100000, 0)
+    fun count(n, total) = if n == 0 then force(total) else count(n - 1, delay(force(total) + 1))
+    """)
+  expect result.value == "100000" and result.counts.most_unforced == 100_000
+}
+
+test "a run stops at its limit on calls" {
+  program = parser.parse("fun f(n) = if n == 0 then 0 else f(n - 1)", :eager)
+  expect run(program, 0, [3], Options { max_calls: 3 }).value == "0"
+  expect run(program, 0, [4], Options { max_calls: 3 }) fails RunError {
+    message: "in `f`: stopped after 3 calls",
+  }
+}
