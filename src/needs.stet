@@ -1,0 +1,127 @@
+// Says which values a function is sure to need. The question is always asked the same way: suppose
+// that a value were stuck, meaning that it fails or never ends. Would the function be stuck too?
+import ./syntax { Expr, Function, FunctionId, Program, Slot }
+
+// Some of a function's parameters. It's a fact about the function if the function is stuck whenever
+// all of them are. So a group of one is a parameter that's needed, and an empty group says that the
+// function never returns. Larger ones help callers: `choose(c, a, b)` needs neither `a` nor `b`,
+// but it needs one of them, so `choose(c, x, x + 1)` needs `x`.
+pub type Group = List<Slot>
+
+// The groups of each function.
+pub type Facts = List<List<Group>>
+
+// A call that the facts didn't show to be stuck, with the arguments that were.
+pub data Question { function: FunctionId, group: Group }
+
+// A program, with facts about it that have been checked.
+pub type Analysis { pub readonly program: Program, facts: Facts, is_skipped: Bool }
+
+// Returns none unless each fact follows from its function's body, given the facts about its calls.
+pub fn Analysis.checked(program: Program, take facts: Facts) -> Analysis? {
+  if facts.size != program.functions.size { return none }
+  for id, function in program.functions {
+    for group in facts[id] {
+      if not follows(facts, function, group) { return none }
+    }
+  }
+
+  Analysis { program, facts, is_skipped: false }
+}
+
+// An analysis that finds nothing, to compare with.
+pub fn Analysis.skipped(program: Program) -> Analysis {
+  Analysis { program, facts: [], is_skipped: true }
+}
+
+pub fn Analysis.needs_argument(self, function: FunctionId, position: Slot) -> Bool {
+  groups = @facts.get(function) else return false
+  groups.any(group => group.all(slot => slot == position))
+}
+
+// Says whether the body of a `let` needs its variable, which is the last one in its scope.
+pub fn Analysis.needs_variable(self, body: Expr, variable: Slot) -> Bool {
+  if @is_skipped { return false }
+  var stuck = flags([variable], variable + 1), questions = List<Question>()
+  is_stuck(@facts, body, edit stuck, edit questions)
+}
+
+pub fn Analysis.never_returns(self, function: FunctionId) -> Bool {
+  groups = @facts.get(function) else return false
+  groups.any(group => group.is_empty())
+}
+
+fn follows(facts: Facts, function: Function, group: Group) -> Bool {
+  var stuck = flags(group, function.parameters.size), questions = List<Question>()
+  is_stuck(facts, function.body, edit stuck, edit questions)
+}
+
+// Says for each variable in a scope whether it's in the group.
+pub fn flags(group: [Slot], scope_size: Size) -> List<Bool> {
+  List.filled_by(scope_size, slot => group.has(slot))
+}
+
+// Says whether an expression is sure to be stuck, given which of its variables are. It leaves
+// `stuck` as it was, and adds to `questions` the calls that more facts could settle.
+pub fn is_stuck(
+  facts: Facts,
+  expr: Expr,
+  edit stuck: List<Bool>,
+  edit questions: List<Question>,
+) -> Bool {
+  match expr {
+    :constant(_) | :join(_, _, _) | :delay(_) | :force(_) => false
+    :error(_) => true
+    :variable(slot) => stuck[slot]
+    :operation(_, left, right) => is_stuck(facts, left, edit stuck, edit questions)
+      or is_stuck(facts, right, edit stuck, edit questions)
+    :branch(condition, if_true, if_false) => is_stuck(facts, condition, edit stuck, edit questions)
+      or (is_stuck(facts, if_true, edit stuck, edit questions)
+        and is_stuck(facts, if_false, edit stuck, edit questions))
+    :bind(_, value, body) => {
+      is_value_stuck = is_stuck(facts, value, edit stuck, edit questions)
+      is_stuck_with([is_value_stuck], facts, body, edit stuck, edit questions)
+    }
+    :split_pair(pair, _, body) => is_stuck(facts, pair, edit stuck, edit questions)
+      or is_stuck_with([false, false], facts, body, edit stuck, edit questions)
+    :split_list(list, if_empty, _, if_cell) => is_stuck(facts, list, edit stuck, edit questions)
+      or (is_stuck(facts, if_empty, edit stuck, edit questions)
+        and is_stuck_with([false, false], facts, if_cell, edit stuck, edit questions))
+    :call(function, arguments) => {
+      stuck_arguments =
+        arguments.map(argument => is_stuck(facts, argument, edit stuck, edit questions))
+      is_call_stuck(facts, function, stuck_arguments, edit questions)
+    }
+  }
+}
+
+fn is_stuck_with(
+  new_variables: [Bool],
+  facts: Facts,
+  body: Expr,
+  edit stuck: List<Bool>,
+  edit questions: List<Question>,
+) -> Bool {
+  outer_size = stuck.size
+  stuck.extend(new_variables)
+  answer = is_stuck(facts, body, edit stuck, edit questions)
+  stuck.truncate(outer_size)
+  answer
+}
+
+fn is_call_stuck(
+  facts: Facts,
+  function: FunctionId,
+  stuck_arguments: [Bool],
+  edit questions: List<Question>,
+) -> Bool {
+  if facts[function].any(group => group.all(slot => stuck_arguments[slot])) { return true }
+
+  var group = Group()
+  for slot, is_member in stuck_arguments {
+    if is_member { group.push(slot) }
+  }
+
+  questions.push(Question { function, group })
+  false
+}
