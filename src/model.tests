@@ -1,0 +1,129 @@
+// A plain lazy interpreter, to compare the translations with. It postpones every argument, `let`
+// and part of a pair or a list, and computes each one the first time that it's used.
+import ./syntax { Constant, Expr, Operator, Program, Shape }
+
+// The program failed, or ran for too long to tell.
+pub data NoValue {}
+
+pub data Outcome { value: Text, calls: Int, returns: List<Return> }
+
+// A call that returned, and which of its arguments had been computed by then.
+pub data Return { function: Size, was_computed: List<Bool> }
+
+type Value = constant(Constant) | joined(Shape, first: Size, second: Size)
+type Thunk = postponed(Expr, scope: List<Size>) | computed(Value)
+
+type Model {
+  program: read Program,
+  thunks: List<Thunk> = [],
+  steps_left: Int = 2_000,
+  calls: Int = 0,
+  returns: List<Return> = [],
+}
+
+// Runs the program's first function.
+pub fn run(program: Program, input: Int) -> Outcome {
+  var model = Model { program, thunks: [:computed(:constant(:number(input)))] }
+  result = model.evaluate(program.functions[0].body, [0])
+  value = model.show(result)
+  Outcome { value, calls: model.calls, returns: model.returns }
+}
+
+fn Model.evaluate(edit self, expr: Expr, scope: [Size]) -> Value {
+  @steps_left -= 1
+  if @steps_left < 0 { fail NoValue {} }
+  match expr {
+    :constant(constant) => :constant(constant)
+    :variable(slot) => @use(scope[slot])
+    :operation(operator, left, right) => {
+      :constant(:number(a)) = @evaluate(left, scope) else fail NoValue {}
+      :constant(:number(b)) = @evaluate(right, scope) else fail NoValue {}
+      :constant(operate(operator, a, b))
+    }
+    :branch(condition, if_true, if_false) => {
+      :constant(:truth(truth)) = @evaluate(condition, scope) else fail NoValue {}
+      if truth { @evaluate(if_true, scope) } else { @evaluate(if_false, scope) }
+    }
+    :bind(_, value, body) => {
+      thunk = @postpone(value, scope)
+      @evaluate(body, scope + [thunk])
+    }
+    :join(shape, first, second) => :joined(shape, @postpone(first, scope), @postpone(second, scope))
+    :split_pair(pair, _, body) => {
+      :joined(:pair, first, second) = @evaluate(pair, scope) else fail NoValue {}
+      @evaluate(body, scope + [first, second])
+    }
+    :split_list(list, if_empty, _, if_cell) => match @evaluate(list, scope) {
+      :constant(:empty) => @evaluate(if_empty, scope)
+      :joined(:cell, item, rest) => @evaluate(if_cell, scope + [item, rest])
+      else => fail NoValue {}
+    }
+    :call(function, arguments) => @call(function, arguments, scope)
+    :error(_) | :delay(_) | :force(_) => fail NoValue {}
+  }
+}
+
+fn Model.call(edit self, function: Size, arguments: [Expr], scope: [Size]) -> Value {
+  program = @program
+  @calls += 1
+  thunks = arguments.map(argument => @postpone(argument, scope))
+  value = @evaluate(program.functions[function].body, thunks)
+  @returns.push(Return { function, was_computed: thunks.map(at => @thunks[at] is :computed(_)) })
+  value
+}
+
+fn Model.postpone(edit self, expr: Expr, scope: [Size]) -> Size {
+  @thunks.push(:postponed(expr, scope))
+  @thunks.size - 1
+}
+
+fn Model.use(edit self, thunk: Size) -> Value {
+  value = match copy @thunks[thunk] {
+    :computed(value) => value
+    :postponed(expr, scope) => @evaluate(expr, scope)
+  }
+
+  @thunks[thunk] = :computed(value)
+  value
+}
+
+fn Model.show(edit self, value: Value) -> Text {
+  match value {
+    :constant(:number(number)) => "{number}"
+    :constant(:truth(truth)) => if truth { "true" } else { "false" }
+    :joined(:pair, first, second) => "({@show(@use(first))}, {@show(@use(second))})"
+    :constant(:empty) | :joined(:cell, _, _) => {
+      var items = List<Text>(), rest = value
+      while rest is :joined(:cell, item, others) {
+        items.push(@show(@use(item)))
+        rest = @use(others)
+      }
+
+      if rest is not :constant(:empty) { fail NoValue {} }
+      "[{items.join(", ")}]"
+    }
+  }
+}
+
+fn operate(operator: Operator, a: i128, b: i128) -> Constant {
+  exact = match operator {
+    :equal => return :truth(a == b)
+    :unequal => return :truth(a != b)
+    :less => return :truth(a < b)
+    :at_most => return :truth(a <= b)
+    :greater => return :truth(a > b)
+    :at_least => return :truth(a >= b)
+    :add => a + b
+    :subtract => a - b
+    :multiply => a * b
+    :divide => quotient(a, b)
+    :remainder => a - b * quotient(a, b)
+  }
+
+  :number(Int.of(exact) else fail NoValue {})
+}
+
+fn quotient(a: i128, b: i128) -> i128 {
+  if b == 0 { fail NoValue {} }
+  if a % b != 0 and (a < 0) != (b < 0) { a / b - 1 } else { a / b }
+}

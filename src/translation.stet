@@ -1,0 +1,96 @@
+// Translates a lazy program into an eager one.
+//
+// A variable is either ready, when it's known to hold a value, or else it may hold a delay and is
+// forced wherever it's used. A function's needed parameters are ready, since callers evaluate them.
+import ./needs { Analysis }
+import ./syntax { Expr, Function, FunctionId, Program }
+
+pub fn translate(analysis: Analysis) -> Program {
+  var functions = List<Function>()
+  for id, function in analysis.program.functions {
+    var ready = ready_parameters(analysis, id)
+    functions.push(Function { ..function, body: now(analysis, function.body, edit ready) })
+  }
+
+  Program { functions }
+}
+
+fn ready_parameters(analysis: Analysis, id: FunctionId) -> List<Bool> {
+  count = analysis.program.functions[id].parameters.size
+  List.filled_by(count, slot => analysis.needs_argument(id, slot))
+}
+
+// Returns code that evaluates the expression, and so never gives a delay.
+fn now(analysis: Analysis, expr: Expr, edit ready: List<Bool>) -> Expr {
+  match expr {
+    :constant(_) | :error(_) => expr
+    :variable(slot) => if ready[slot] { expr } else { :force(expr) }
+    :operation(operator, left, right) =>
+      :operation(operator, now(analysis, left, edit ready), now(analysis, right, edit ready))
+    :branch(condition, if_true, if_false) => :branch(
+      now(analysis, condition, edit ready),
+      now(analysis, if_true, edit ready),
+      now(analysis, if_false, edit ready),
+    )
+    :bind(name, value, body) => {
+      is_needed = analysis.needs_variable(body, ready.size)
+      is_ready = is_needed or is_value(value, ready)
+      :bind(
+        name,
+        passed(analysis, value, is_needed, edit ready),
+        now_with([is_ready], analysis, body, edit ready),
+      )
+    }
+    :join(shape, first, second) =>
+      :join(shape, later(analysis, first, edit ready), later(analysis, second, edit ready))
+    :split_pair(pair, names, body) => :split_pair(
+      now(analysis, pair, edit ready),
+      names,
+      now_with([false, false], analysis, body, edit ready),
+    )
+    :split_list(list, if_empty, names, if_cell) => :split_list(
+      now(analysis, list, edit ready),
+      now(analysis, if_empty, edit ready),
+      names,
+      now_with([false, false], analysis, if_cell, edit ready),
+    )
+    :call(function, arguments) => {
+      var eager = List<Expr>()
+      for position, argument in arguments {
+        is_needed = analysis.needs_argument(function, position)
+        eager.push(passed(analysis, argument, is_needed, edit ready))
+      }
+
+      :call(function, eager)
+    }
+    :delay(_) | :force(_) => panic("the parser keeps these out of a lazy program")
+  }
+}
+
+fn now_with(new_variables: [Bool], analysis: Analysis, body: Expr, edit ready: List<Bool>) -> Expr {
+  outer_size = ready.size
+  ready.extend(new_variables)
+  eager = now(analysis, body, edit ready)
+  ready.truncate(outer_size)
+  eager
+}
+
+// Returns code that computes nothing, and gives the expression's value or a delay of it. A variable
+// is passed on as it is, so that all of its users share one delay.
+fn later(analysis: Analysis, expr: Expr, edit ready: List<Bool>) -> Expr {
+  match expr {
+    :variable(_) => expr
+    :constant(_) | :join(_, _, _) => now(analysis, expr, edit ready)
+    else => :delay(now(analysis, expr, edit ready))
+  }
+}
+
+// Returns the code for an argument, or for the value of a `let`.
+fn passed(analysis: Analysis, expr: Expr, is_needed: Bool, edit ready: List<Bool>) -> Expr {
+  if is_needed { now(analysis, expr, edit ready) } else { later(analysis, expr, edit ready) }
+}
+
+// Says whether the code from `later` is sure not to give a delay.
+fn is_value(expr: Expr, ready: [Bool]) -> Bool {
+  if expr is :variable(slot) { ready[slot] } else { expr is :constant(_) | :join(_, _, _) }
+}

@@ -1,0 +1,78 @@
+import ./machine
+import ./model
+import ./parser
+import ./printer
+import ./samples
+import ./solver
+
+const helpers = "fun first(a, b) = a  fun g(x) = x"
+
+// Returns the translation of a function's body, on one line.
+fn translated(body: Str, is_analyzed: Bool = true) -> Text {
+  program = parser.parse("fun f(x, y) = {body}  {helpers}", :lazy)
+  analysis = if is_analyzed { solver.analyze(program) } else { Analysis.skipped(program) }
+  text = printer.program_text(translate(analysis))
+  text.cut_text("\n\n").0.trim_prefix("fun f(x, y) =").words().list().join(" ")
+}
+
+test "only the arguments that may not be needed are delayed" {
+  expect translated("first(x + 1, y + 1)") == "first(x + 1, delay(force(y) + 1))"
+  expect translated("first(x + 1, y + 1)", false)
+    == "first(delay(force(x) + 1), delay(force(y) + 1))"
+}
+
+test "a `let` is delayed unless its body needs it" {
+  expect translated("let a = g(x) in a + a") == "let a = g(x) in a + a"
+  expect translated("let a = g(x) in a + a", false) == "let a = delay(g(x)) in force(a) + force(a)"
+  expect translated("let a = g(x) in y and a") == "let a = delay(g(force(x))) in y and force(a)"
+}
+
+test "what's already a value is passed as it is" {
+  expect translated("first(0, y)") == "first(0, y)"
+  expect translated("first(0, [1, x, g(2)])") == "first(0, [1, x, delay(g(2))])"
+  expect translated("let a = 1 in y and a") == "let a = 1 in y and a"
+}
+
+// Runs a translation from its printed text, as a user would.
+fn run_printed(analysis: Analysis, input: Int) -> machine.Run {
+  eager = translate(analysis)
+  reread = parser.parse(printer.program_text(eager), :eager)
+  expect reread == eager
+  machine.run(reread, 0, [input], machine.Options { max_calls: 10_000 })
+}
+
+// Checks every rule on one random program. Returns the delays that the analysis saved, or none if
+// the program has no value.
+fn compare_with_model(seed: u64, input: Int) -> Int? {
+  program = samples.program(seed)
+  analysis = solver.analyze(program)
+  lazy = model.run(program, input) catch _ { return none }
+  for call in lazy.returns {
+    expect not analysis.never_returns(call.function)
+    for position, was_computed in call.was_computed {
+      expect was_computed or not analysis.needs_argument(call.function, position)
+    }
+  }
+
+  plain = run_printed(Analysis.skipped(program), input)
+  analyzed = run_printed(analysis, input)
+  for run in [plain, analyzed] {
+    expect run.value == lazy.value
+
+    // Computing anything twice, or anything that laziness leaves out, would make more calls.
+    expect run.counts.calls == lazy.calls
+  }
+
+  expect analyzed.counts.delays_created <= plain.counts.delays_created
+  plain.counts.delays_created - analyzed.counts.delays_created
+}
+
+test "translations agree with a lazy interpreter" (seed: u64, input: u8) {
+  _ = compare_with_model(seed, input % 6)
+}
+
+test "many of the random programs return a value, and are helped by the analysis" {
+  savings = List.filled_by(2_000, seed => compare_with_model(u64(seed), 3))
+  expect savings.count(saved => saved is not none) > 1_000
+  expect savings.count(saved => saved is some(count) and count > 0) > 500
+}
