@@ -4,12 +4,24 @@ import io
 import scan
 import system
 import ./machine
+import ./needs { Analysis }
 import ./parser
+import ./printer
+import ./report { Both }
+import ./solver { analyze }
 import ./syntax { Dialect, FunctionId, Program }
+import ./translation { translate }
 
 // Translates a lazy program into an eager one, with delays only where they may be needed.
 type Command =
+  // print a lazy program's needs, translation and delays
+  | report(file: cli.FileOrDash, numbers: List<Int>, Limits)
+  | compile(file: cli.FileOrDash, CompileOptions)          // print only the translation
   | run(file: cli.FileOrDash, numbers: List<Int>, Limits)  // run an eager program's main
+
+data CompileOptions {
+  no_analysis: Bool,  // delay every argument and let that computes something
+}
 
 data Limits {
   max_calls: Size?,  // stop a run that makes more than N calls
@@ -36,13 +48,40 @@ fn main() -> u8 {
 
 fn perform(command: Command) {
   match command {
+    :report(file, numbers, limits) => print_report(load(file, :lazy), numbers, limits)
+    :compile(file, options) => {
+      program = load(file, :lazy)
+      analysis = if options.no_analysis { Analysis.skipped(program) } else { analyze(program) }
+      print(printer.program_text(translate(analysis)))
+    }
     :run(file, numbers, limits) => {
       program = load(file, :eager)
-      entry = find_main(program, numbers)
-        else fail Failure { problem: :program, message: "there's no function `main` to run" }
+      entry = find_main(program, numbers) else fail no_main()
       print("{run(program, entry, numbers, limits).value}\n")
     }
   }
+}
+
+fn print_report(program: Program, numbers: [Int], limits: Limits) {
+  entry = find_main(program, numbers)
+  analysis = analyze(program)
+  eager = Both { plain: translate(Analysis.skipped(program)), analyzed: translate(analysis) }
+
+  // These come before the runs, which may never end.
+  print(report.section("Needs", report.needs_table(analysis)))
+  print(report.section("Eager program", printer.program_text(eager.analyzed)))
+  some(function) = entry else return print(report.delays_table(eager, none))
+
+  // The plain translation goes first, since its error is the one that the lazy program has.
+  plain = run(eager.plain, function, numbers, limits) catch failure {
+    print(report.delays_table(eager, none))
+    fail failure
+  }
+
+  analyzed = run(eager.analyzed, function, numbers, limits)
+  if analyzed.value != plain.value { panic("the analysis changed the program's value") }
+  print(report.section("Value", analyzed.value))
+  print(report.delays_table(eager, Both { plain: plain.counts, analyzed: analyzed.counts }))
 }
 
 fn load(file: cli.FileOrDash, dialect: Dialect) -> Program {
@@ -58,9 +97,13 @@ fn load(file: cli.FileOrDash, dialect: Dialect) -> Program {
   }
 }
 
-// Returns none if there's no `main`, and fails if it doesn't take these numbers.
+// Fails if `main` doesn't take these numbers, or if there are numbers and no `main` to take them.
 fn find_main(program: Program, numbers: [Int]) -> FunctionId? {
-  entry = try program.functions.find_where(function => function.name == "main")
+  entry = program.functions.find_where(function => function.name == "main") else {
+    if not numbers.is_empty() { fail no_main() }
+    return none
+  }
+
   count = program.functions[entry].parameters.size
   if count != numbers.size {
     message = "`main` takes {count.with_noun("number", "numbers")}, but is given {numbers.size}"
@@ -68,6 +111,10 @@ fn find_main(program: Program, numbers: [Int]) -> FunctionId? {
   }
 
   entry
+}
+
+fn no_main() -> Failure {
+  Failure { problem: :program, message: "there's no function `main`" }
 }
 
 fn run(program: Program, entry: FunctionId, numbers: [Int], limits: Limits) -> machine.Run {

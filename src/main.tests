@@ -7,6 +7,92 @@ fn failure(exit_code: u8, message: Str) -> CommandResult {
   CommandResult { exit_code, stderr: "needful: {message}\n" }
 }
 
+const sum = """
+  fun main(n) = sum(upto(1, n), 0)
+  fun upto(low, high) = if low > high then [] else low :: upto(low + 1, high)
+  fun sum(xs, total) = case xs of [] -> total | x :: rest -> sum(rest, total + x)
+  """
+
+test "report prints the needs, the translation, the value and the delays" with scenarios {
+  expected = """
+    Needs
+      main(n)          needs n
+      upto(low, high)  needs low, high
+      sum(xs, total)   needs xs, total
+
+    Eager program
+      fun main(n) = sum(upto(1, n), 0)
+
+      fun upto(low, high) =
+        if low > high then []
+        else low :: delay(upto(low + 1, high))
+
+      fun sum(xs, total) =
+        case xs of
+        | [] -> total
+        | x :: rest -> sum(force(rest), total + force(x))
+
+    Value
+      500500
+
+    Delays                    without analysis  with analysis
+      written in the program                 4              1
+      created                            3,001          1,000
+      computed                           3,001          1,000
+      most unforced at once              1,001              1
+
+    """
+  with_tool(() => {
+    expect run_command("report - 1000", input: sum) == CommandResult { stdout: expected }
+  })
+}
+
+test "a program with no main is reported without a run" with scenarios {
+  source = "fun pick(a, _) = a  fun wrap(a) = [a + 1]  fun spin(a) = spin(a + 1)"
+  with_tool(() => {
+    result = run_command("report -", input: source)
+    expect result.exit_code == 0
+    expect result.stdout.lines()[1..4] == [
+      "  pick(a, _)  needs a",
+      "  wrap(a)     needs nothing",
+      "  spin(a)     needs a (it never returns)",
+    ]
+    expect result.stdout.ends_with("written in the program                 2              1\n")
+    expect run_command("report - 1", input: source) == failure(1, "there's no function `main`")
+  })
+}
+
+test "report gives the error that the lazy program has" with scenarios {
+  source = "fun main() = f(spin())  fun f(x) = error(\"first\") + x  fun spin() = spin()"
+  with_tool(() => {
+    result = run_command("report -", input: source)
+    expect result.exit_code == 1 and result.stderr == "needful: in `f`: first\n"
+    expect result.stdout.contains("fun main() = f(spin())")
+  })
+}
+
+test "what compile prints can be run" with scenarios {
+  with_tool(() => {
+    analyzed = run_command("compile -", input: sum).stdout
+    plain = run_command("compile --no-analysis -", input: sum).stdout
+    expect analyzed.count("delay(") == 1 and plain.count("delay(") == 4
+    for eager in [analyzed, plain] {
+      expect run_command("run - 100", input: eager) == CommandResult { stdout: "5050\n" }
+    }
+  })
+}
+
+// The error's position is looked up in the text, so this goes through the whole command.
+test "a damaged program is translated or refused" (position: u16, new_byte: u8?) with scenarios {
+  var source = copy sum.bytes
+  index = Int(position) % source.size
+  if new_byte is some(byte) { source[index] = byte } else { source.truncate(index) }
+  with_tool(() => {
+    result = run_command("compile -", input: source)
+    expect result.exit_code == if result.stderr.is_empty() { 0 } else { 1 }
+  })
+}
+
 test "run prints the value of an eager program" with scenarios {
   with_tool(() => {
     write_file("a.eager", "\u{feff}fun main(a, b) =\r\n  [a, delay(a - b)]\r\n")
@@ -20,7 +106,7 @@ test "a mistake in a program exits with 1" with scenarios {
     write_file("a.eager", "fun main() =\n  1 + x")
     expect run_command("run a.eager") == failure(1, "a.eager:2:7: there's no variable `x`")
     expect run_command("run -", input: [255]) == failure(1, "- isn't UTF-8")
-    expect run_command("run -") == failure(1, "there's no function `main` to run")
+    expect run_command("run -") == failure(1, "there's no function `main`")
     expect run_command("run -", input: "fun main() = error(\"oh no\")")
       == failure(1, "in `main`: oh no")
     expect run_command("run - --max-calls 9", input: "fun main() = main()")
