@@ -13,10 +13,15 @@ pub type Forced = computed(Value) | postponed(Work)
 
 // A delay goes from waiting to running to done, and never back. Its serial number tells it from
 // every other delay of the run.
-type Cell = parts(Value, Value) | waiting(serial: Size, Work) | running | done(Value)
+type Cell = free | parts(Value, Value) | waiting(serial: Size, Work) | running | done(Value)
+
+// The fewest allocations between two collections.
+const min_allowance = 10_000
 
 pub type Heap {
   cells: List<Cell> = [],
+  free: List<Address> = [],
+  allowance: Int = min_allowance,  // allocations left until a collection is due
   pub readonly delays_created: Size = 0,
   pub readonly delays_started: Size = 0,
   pub readonly most_unforced: Int = 0,
@@ -36,9 +41,18 @@ pub type Heap {
 
 pub fn Heap.new() -> Heap { Heap {} }
 
+// Returns the address of a free cell, for the caller to fill.
+fn Heap.allocate(edit self) -> Address {
+  @allowance -= 1
+  if @free.pop() is some(address) { return address }
+  @cells.push(:free)
+  @cells.size - 1
+}
+
 pub fn Heap.join(edit self, shape: Shape, first: Value, second: Value) -> Value {
-  @cells.push(:parts(first, second))
-  :joined(shape, @cells.size - 1)
+  address = @allocate()
+  @cells[address] = :parts(first, second)
+  :joined(shape, address)
 }
 
 pub fn Heap.parts(self, address: Address) -> (Value, Value) {
@@ -47,10 +61,11 @@ pub fn Heap.parts(self, address: Address) -> (Value, Value) {
 }
 
 pub fn Heap.delay(edit self, take work: Work) -> Value {
-  @cells.push(:waiting(@delays_created, work))
+  address = @allocate()
+  @cells[address] = :waiting(@delays_created, work)
   @delays_created += 1
   @most_unforced = max(@most_unforced, @delays_created - @delays_started)
-  :delay(@cells.size - 1)
+  :delay(address)
 }
 
 // Whoever is given the work has to run it, and pass its value to `finish`.
@@ -59,7 +74,7 @@ pub fn Heap.force(edit self, address: Address) -> Forced {
   claim match (old @cells)[address] {
     :waiting(serial, work) => result == :postponed(work) and @started == old @started + [serial]
     :done(value) => result == :computed(value) and @started == old @started
-    :parts(_, _) | :running => false
+    :free | :parts(_, _) | :running => false
   }
 
   if @cells[address] is :done(value) { return :computed(value) }
@@ -76,6 +91,56 @@ pub fn Heap.finish(edit self, address: Address, value: Value) {
   claim @cells == (old @cells).with_item_at(address, :done(value))
 
   @cells[address] = :done(value)
+}
+
+pub fn Heap.is_collection_due(self) -> Bool { @allowance <= 0 }
+
+// Frees every cell that the roots don't lead to. The wait for the next collection grows with the
+// work that this one took, so that collecting takes a fixed share of the time.
+pub fn Heap.collect(edit self, take roots: List<Value>) {
+  root_count = roots.size
+  is_reached = reached(@cells, roots)
+  @free.clear()
+  for address in 0..@cells.size {
+    if is_reached[address] { continue }
+    @cells[address] = :free
+    @free.push(address)
+  }
+
+  @allowance = max(min_allowance, root_count + max(@free.size, @cells.size - @free.size))
+}
+
+fn reached(cells: [Cell], take pending: List<Value>) -> List<Bool> {
+  var is_reached = List.filled(cells.size, false)
+  while pending.pop() is some(value) {
+    address = match value {
+      :constant(_) => continue
+      :joined(_, address) | :delay(address) => address
+    }
+
+    if is_reached[address] { continue }
+    is_reached[address] = true
+    match cells[address] {
+      :parts(first, second) => pending.extend([first, second])
+      :waiting(_, work) => pending.extend(work.captured)
+      :done(computed) => pending.push(computed)
+      :running => {}
+      :free => panic("a value points at a cell that was freed")
+    }
+  }
+
+  is_reached
+}
+
+test "a collection keeps what the roots lead to, and the rest is used again" {
+  var heap = Heap()
+  nothing = Value.constant(:empty)
+  _ = heap.join(:pair, nothing, nothing)
+  kept = heap.join(:cell, :constant(:number(1)), nothing)
+  root = heap.delay(Work { entry: 0, captured: [kept] })
+  heap.collect([root])
+  expect heap.parts(1) == (:constant(:number(1)), nothing)
+  expect heap.join(:pair, root, root) == :joined(:pair, 0)
 }
 
 test "a delay gives its work once, and then its value" {

@@ -5,7 +5,10 @@ import ./heap { Address, Heap, Value, Work }
 import ./printer
 import ./syntax { FunctionId, Operator, Program, Shape }
 
-pub data Options { max_calls: Int? = none }
+pub data Options {
+  max_calls: Int? = none,
+  collects_always: Bool = false,  // for tests: collect garbage before every allocation
+}
 
 pub data Run { value: Text, counts: Counts }
 
@@ -134,9 +137,26 @@ fn Machine.operate(edit self, operator: Operator) {
 }
 
 fn Machine.join(edit self, shape: Shape) {
+  @make_room()
   second = @pop()
   first = @pop()
   @stack.push(@heap.join(shape, first, second))
+}
+
+// This has to come before an instruction pops its operands, or they would be collected.
+fn Machine.make_room(edit self) {
+  if not @heap.is_collection_due() and not @options.collects_always { return }
+
+  var roots = copy @stack
+  for caller in @callers {
+    if caller.delay is some(address) { roots.push(:delay(address)) }
+  }
+
+  for piece in @unprinted {
+    if piece is :value(value) | :rest_of_list(value) { roots.push(value) }
+  }
+
+  @heap.collect(roots)
 }
 
 fn Machine.push_parts(edit self, address: Address) {
@@ -170,6 +190,7 @@ fn Machine.leave(edit self) {
 }
 
 fn Machine.delay(edit self, captured: Size, end: Size) {
+  @make_room()
   work = Work { entry: @position, captured: @stack.split_off(@stack.size - captured) }
   @stack.push(@heap.delay(work))
   @position = end

@@ -38,7 +38,7 @@ fn run_printed(analysis: Analysis, input: Int) -> machine.Run {
   eager = translate(analysis)
   reread = parser.parse(printer.program_text(eager), :eager)
   expect reread == eager
-  machine.run(reread, 0, [input], machine.Options { max_calls: 10_000 })
+  machine.run(reread, 0, [input], machine.Options { max_calls: 10_000, collects_always: true })
 }
 
 // Checks every rule on one random program. Returns the delays that the analysis saved, or none if
