@@ -1,6 +1,9 @@
 // Says which values a function is sure to need. The question is always asked the same way: suppose
 // that a value were stuck, meaning that it fails or never ends. Would the function be stuck too?
+import ./meaning { Closure, all_postponed, can_call, lazy, more_fuel, postponed, resumed, size_of }
 import ./syntax { Expr, Function, FunctionId, Program, Slot }
+
+part proofs/needs
 
 // Some of a function's parameters. It's a fact about the function if the function is stuck whenever
 // all of them are. So a group of one is a parameter that's needed, and an empty group says that the
@@ -16,9 +19,12 @@ pub data Question { function: FunctionId, group: Group }
 
 // A program, with facts about it that have been checked.
 pub type Analysis { pub readonly program: Program, facts: Facts, is_skipped: Bool }
+  claim is_fixed_point(@program, @facts)
 
 // Returns none unless each fact follows from its function's body, given the facts about its calls.
 pub fn Analysis.checked(program: Program, take facts: Facts) -> Analysis? {
+  claim if result is some(analysis) { analysis.program == program }
+
   if facts.size != program.functions.size { return none }
   for id, function in program.functions {
     for group in facts[id] {
@@ -35,15 +41,32 @@ pub fn Analysis.skipped(program: Program) -> Analysis {
 }
 
 pub fn Analysis.needs_argument(self, function: FunctionId, position: Slot) -> Bool {
+  claim result == @finds_argument_needed(function, position)
+
   groups = @facts.get(function) else return false
   groups.any(group => group.all(slot => slot == position))
 }
 
+pub spec fn Analysis.finds_argument_needed(self, function: FunctionId, position: Int) -> Bool {
+  function < @facts.size and any group in @facts[function] { is_only(group, position) }
+}
+
+spec fn is_only(group: [Slot], position: Int) -> Bool {
+  every slot in group { slot == position }
+}
+
 // Says whether the body of a `let` needs its variable, which is the last one in its scope.
 pub fn Analysis.needs_variable(self, body: Expr, variable: Slot) -> Bool {
+  claim result == @finds_variable_needed(body, variable)
+
   if @is_skipped { return false }
   var stuck = flags([variable], variable + 1), questions = List<Question>()
   is_stuck(@facts, body, edit stuck, edit questions)
+}
+
+pub spec fn Analysis.finds_variable_needed(self, body: Expr, variable: Int) -> Bool {
+  not @is_skipped
+    and looks_stuck(@facts, body, range_list(0, variable + 1).map(slot => slot == variable))
 }
 
 pub fn Analysis.never_returns(self, function: FunctionId) -> Bool {
@@ -52,23 +75,29 @@ pub fn Analysis.never_returns(self, function: FunctionId) -> Bool {
 }
 
 fn follows(facts: Facts, function: Function, group: Group) -> Bool {
+  claim result == is_borne_out(facts, function, group)
+
   var stuck = flags(group, function.parameters.size), questions = List<Question>()
   is_stuck(facts, function.body, edit stuck, edit questions)
 }
 
 // Says for each variable in a scope whether it's in the group.
 pub fn flags(group: [Slot], scope_size: Size) -> List<Bool> {
+  claim result == flags_of(group, scope_size)
+
   List.filled_by(scope_size, slot => group.has(slot))
 }
 
-// Says whether an expression is sure to be stuck, given which of its variables are. It leaves
-// `stuck` as it was, and adds to `questions` the calls that more facts could settle.
+// Says whether an expression is sure to be stuck, given which of its variables are. It adds to
+// `questions` the calls that more facts could settle.
 pub fn is_stuck(
   facts: Facts,
   expr: Expr,
   edit stuck: List<Bool>,
   edit questions: List<Question>,
 ) -> Bool {
+  claim stuck == old stuck and result == looks_stuck(facts, expr, stuck)
+
   match expr {
     :constant(_) | :join(_, _, _) | :delay(_) | :force(_) => false
     :error(_) => true
@@ -102,6 +131,8 @@ fn is_stuck_with(
   edit stuck: List<Bool>,
   edit questions: List<Question>,
 ) -> Bool {
+  claim stuck == old stuck and result == looks_stuck(facts, body, stuck + new_variables)
+
   outer_size = stuck.size
   stuck.extend(new_variables)
   answer = is_stuck(facts, body, edit stuck, edit questions)
@@ -115,6 +146,8 @@ fn is_call_stuck(
   stuck_arguments: [Bool],
   edit questions: List<Question>,
 ) -> Bool {
+  claim result == has_stuck_group(facts, function, stuck_arguments)
+
   if facts[function].any(group => group.all(slot => stuck_arguments[slot])) { return true }
 
   var group = Group()
