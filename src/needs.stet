@@ -1,6 +1,8 @@
 // Says which values a function is sure to need. The question is always asked the same way: suppose
 // that a value were stuck, meaning that it fails or never ends. Would the function be stuck too?
-import ./meaning { Closure, all_postponed, can_call, lazy, more_fuel, postponed, resumed, size_of }
+import ./meaning {
+  Closure, all_postponed, can_call, is_stuck_in_use, lazy, postponed, size_of, stays_stuck,
+}
 import ./syntax { Expr, Function, FunctionId, Program, Slot }
 
 part proofs/needs

@@ -2,10 +2,28 @@
 //
 // A variable is either ready, when it's known to hold a value, or else it may hold a delay and is
 // forced wherever it's used. A function's needed parameters are ready, since callers evaluate them.
-import ./needs { Analysis }
+import ./meaning {
+  Closure, Eager, Lazy, Trial, all_postponed, each_is_evaluated, eager, eager_answer, eager_in_full,
+  forced, lazy, lazy_answer, lazy_in_full, more_fuel, postponed, resumed, size_of, stays_stuck,
+}
+import ./needs { Analysis, argument_is_needed, variable_is_needed }
 import ./syntax { Expr, Function, FunctionId, Program }
 
+part proofs/translation
+
 pub fn translate(analysis: Analysis) -> Program {
+  // Only what the analysis found to be needed is evaluated early, and none of that is delayed.
+  claim is_translation(analysis, result)
+
+  // Whatever a function returns lazily, it returns after translation.
+  claim every trial: Trial {
+    if lazy_answer(analysis.program, trial) is some(answer) {
+      eager_answer(result, trial) == answer
+    }
+  } by {
+    answers_match(analysis, result, trial)
+  }
+
   var functions = List<Function>()
   for id, function in analysis.program.functions {
     var ready = ready_parameters(analysis, id)
@@ -16,12 +34,16 @@ pub fn translate(analysis: Analysis) -> Program {
 }
 
 fn ready_parameters(analysis: Analysis, id: FunctionId) -> List<Bool> {
+  claim result == needed_flags(analysis, id, analysis.program.functions[id].parameters.size)
+
   count = analysis.program.functions[id].parameters.size
   List.filled_by(count, slot => analysis.needs_argument(id, slot))
 }
 
 // Returns code that evaluates the expression, and so never gives a delay.
 fn now(analysis: Analysis, expr: Expr, edit ready: List<Bool>) -> Expr {
+  claim ready == old ready and is_now(analysis, result, expr, ready)
+
   match expr {
     :constant(_) | :error(_) => expr
     :variable(slot) => if ready[slot] { expr } else { :force(expr) }
@@ -55,31 +77,35 @@ fn now(analysis: Analysis, expr: Expr, edit ready: List<Bool>) -> Expr {
       now_with([false, false], analysis, if_cell, edit ready),
     )
     :call(function, arguments) => {
-      var eager = List<Expr>()
+      var codes = List<Expr>()
       for position, argument in arguments {
         is_needed = analysis.needs_argument(function, position)
-        eager.push(passed(analysis, argument, is_needed, edit ready))
+        codes.push(passed(analysis, argument, is_needed, edit ready))
       }
 
-      :call(function, eager)
+      :call(function, codes)
     }
     :delay(_) | :force(_) => panic("the parser keeps these out of a lazy program")
   }
 }
 
 fn now_with(new_variables: [Bool], analysis: Analysis, body: Expr, edit ready: List<Bool>) -> Expr {
+  claim ready == old ready and is_now(analysis, result, body, ready + new_variables)
+
   outer_size = ready.size
   ready.extend(new_variables)
-  eager = now(analysis, body, edit ready)
+  code = now(analysis, body, edit ready)
   ready.truncate(outer_size)
-  eager
+  code
 }
 
 // Returns code that computes nothing, and gives the expression's value or a delay of it. A variable
 // is passed on as it is, so that all of its users share one delay.
 fn later(analysis: Analysis, expr: Expr, edit ready: List<Bool>) -> Expr {
+  claim ready == old ready and is_passed(analysis, result, expr, false, ready)
+
   match expr {
-    :variable(_) => expr
+    :variable(slot) => if slot < ready.size { expr } else { panic("the parser resolves names") }
     :constant(_) | :join(_, _, _) => now(analysis, expr, edit ready)
     else => :delay(now(analysis, expr, edit ready))
   }
@@ -87,6 +113,8 @@ fn later(analysis: Analysis, expr: Expr, edit ready: List<Bool>) -> Expr {
 
 // Returns the code for an argument, or for the value of a `let`.
 fn passed(analysis: Analysis, expr: Expr, is_needed: Bool, edit ready: List<Bool>) -> Expr {
+  claim ready == old ready and is_passed(analysis, result, expr, is_needed, ready)
+
   if is_needed { now(analysis, expr, edit ready) } else { later(analysis, expr, edit ready) }
 }
 

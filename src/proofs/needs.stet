@@ -50,7 +50,7 @@ spec fn is_fixed_point(program: Program, facts: Facts) -> Bool {
 // Each variable that's flagged really is stuck.
 spec fn is_flagged_truly(program: Program, stuck: [Bool], scope: [Closure], fuel: Int) -> Bool {
   stuck.size == scope.size and every slot in 0..scope.size {
-    if stuck[slot] { resumed(program, scope[slot], fuel) is :stuck }
+    if stuck[slot] { is_stuck_in_use(program, scope[slot], fuel) }
   }
 }
 
@@ -69,10 +69,7 @@ proof fn looks_are_right(
   claim if looks_stuck(facts, expr, stuck) { lazy(program, expr, scope, fuel) is :stuck }
 
   match expr {
-    :constant(_) | :join(_, _, _) | :delay(_) | :force(_) | :error(_) => {}
-    :variable(slot) => if slot < scope.size {
-      more_fuel(program, scope[slot].expr, scope[slot].scope, fuel - 1, fuel)
-    }
+    :constant(_) | :variable(_) | :join(_, _, _) | :delay(_) | :force(_) | :error(_) => {}
     :operation(_, left, right) => {
       looks_are_right(program, facts, left, stuck, scope, fuel)
       looks_are_right(program, facts, right, stuck, scope, fuel)
@@ -84,6 +81,7 @@ proof fn looks_are_right(
     }
     :bind(_, value, body) => {
       looks_are_right(program, facts, value, stuck, scope, fuel)
+      stays_stuck(program, value, scope, fuel)
       inner = stuck + [looks_stuck(facts, value, stuck)]
       looks_are_right(program, facts, body, inner, scope + [postponed(value, scope)], fuel)
     }
@@ -106,10 +104,10 @@ proof fn looks_are_right(
       stuck_arguments = arguments.map(argument => looks_stuck(facts, argument, stuck))
       closures = all_postponed(arguments, scope)
       prove every at in 0..arguments.size {
-        if stuck_arguments[at] { resumed(program, closures[at], fuel - 1) is :stuck }
+        if stuck_arguments[at] { is_stuck_in_use(program, closures[at], fuel - 1) }
       } by {
         looks_are_right(program, facts, arguments[at], stuck, scope, fuel)
-        more_fuel(program, closures[at].expr, closures[at].scope, fuel - 1, fuel)
+        stays_stuck(program, arguments[at], scope, fuel)
       }
 
       if facts[id].first_where(group => is_all_stuck(group, stuck_arguments)) is some(group) {
@@ -130,11 +128,11 @@ pub proof fn argument_is_needed(
 ) {
   require can_call(analysis.program, id, arguments.size), 0 <= position < arguments.size
   require analysis.finds_argument_needed(id, position)
-  claim if resumed(analysis.program, arguments[position], fuel) is :stuck {
+  claim if is_stuck_in_use(analysis.program, arguments[position], fuel) {
     lazy(analysis.program, analysis.program.functions[id].body, arguments, fuel) is :stuck
   }
 
-  if resumed(analysis.program, arguments[position], fuel) is :stuck
+  if is_stuck_in_use(analysis.program, arguments[position], fuel)
       and analysis.facts[id].first_where(group => is_only(group, position)) is some(group) {
     body = analysis.program.functions[id].body
     stuck = flags_of(group, arguments.size)
@@ -151,11 +149,11 @@ pub proof fn variable_is_needed(
   fuel: Int,
 ) {
   require 0 <= variable == scope.size - 1, analysis.finds_variable_needed(body, variable)
-  claim if resumed(analysis.program, scope[variable], fuel) is :stuck {
+  claim if is_stuck_in_use(analysis.program, scope[variable], fuel) {
     lazy(analysis.program, body, scope, fuel) is :stuck
   }
 
-  if resumed(analysis.program, scope[variable], fuel) is :stuck {
+  if is_stuck_in_use(analysis.program, scope[variable], fuel) {
     stuck = range_list(0, scope.size).map(slot => slot == variable)
     looks_are_right(analysis.program, analysis.facts, body, stuck, scope, fuel)
   }
