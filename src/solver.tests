@@ -1,4 +1,6 @@
 import ./parser
+import ./samples
+import ./translation
 
 const choose = "fun choose(c, a, b) = if c then a else b"
 
@@ -61,6 +63,36 @@ test "a function can need one of several arguments" {
   analysis = analyze(parser.parse("fun f(c) = let x = 1 + 2 in choose(c, x, x) {choose}", :lazy))
   expect analysis.program.functions[0].body is :bind(_, _, body)
     and analysis.needs_variable(body, 1)
+}
+
+// Assumes every group of every function, and reviews them all until none is dropped.
+fn exhaustive_facts(program: Program) -> Facts {
+  var facts: Facts = program.functions.map(function => all_groups(function.parameters.size))
+  loop {
+    before = copy facts
+    for id, function in program.functions {
+      facts[id].retain(group => {
+        var stuck = needs.flags(group, function.parameters.size), questions = List<Question>()
+        needs.is_stuck(before, function.body, edit stuck, edit questions)
+      })
+    }
+
+    if facts == before { return facts }
+  }
+}
+
+fn all_groups(count: Size) -> List<Group> {
+  var groups: List<Group> = [[]]
+  for slot in 0..count { groups += groups.map(group => group + [slot]) }
+  groups
+}
+
+test "asking only what comes up finds as much as asking everything" {
+  for seed in 0..2_000 {
+    program = samples.program(u64(seed))
+    exhaustive = Analysis.checked(program, exhaustive_facts(program)) else panic("a fixed point")
+    expect translation.translate(analyze(program)) == translation.translate(exhaustive)
+  }
 }
 
 test "the check refuses a fact that doesn't follow" {
