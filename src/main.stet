@@ -124,7 +124,7 @@ fn run(program: Program, entry: FunctionId, numbers: [Int], limits: Limits) -> m
 }
 
 fn print(text: Str) {
-  io.write_stdout(text) catch e {
+  io.with_stdout(add => add(text)) catch e {
     fail Failure { problem: :lost_output, message: "the output is incomplete: {e.text()}" }
   }
 }

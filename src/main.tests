@@ -1,5 +1,5 @@
 // These tests run the real main on a simulated machine.
-import server/scenarios { CommandResult, run_command, write_file }
+import server/scenarios { CommandResult, run_command, start_command, write_file }
 
 fn with_tool(scene: fn()) { scenarios.run(main, autostart: false, scene) }
 
@@ -121,5 +121,14 @@ test "a mistake on the command line exits with 2" with scenarios {
       == failure(2, "`main` takes 1 number, but is given 0")
     expect run_command("run - one", input: "fun main(n) = n").exit_code == 2
     expect run_command("--help").stdout.contains("usage")
+  })
+}
+
+test "a reader that goes away ends the tool quietly" with scenarios {
+  with_tool(() => {
+    write_file("sum.lazy", sum)
+    process = start_command("report sum.lazy 3")
+    process.close_output()
+    expect process.wait_for_exit(1m) == 141
   })
 }
