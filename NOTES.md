@@ -17,3 +17,19 @@
 4. The eager program that's printed is the one that was counted: it reads back unchanged, and runs.
 5. The analysis never makes a program that returns create more delays, or make more calls.
 6. A mistake in a program gets a message and an exit code, and never a crash or a wrong number.
+
+## Other rules
+- A function needs a pair or a list if it needs its outermost shape. The parts stay delayed, even if
+  the function goes on to use them all.
+- A function that never returns needs all of its arguments, and the report says that it never returns.
+- The analysis doesn't look at values, so it takes both arms of every `if` and `case` to be possible.
+- It does know that a function needs one of several arguments. It tries at most 1,024 such groups for
+  each function, and keeps the delay where it would take more.
+- Overflow, division by zero and a value of the wrong kind are errors when they're computed. There's
+  no type check. Division rounds down, and only numbers can be compared.
+- A `let` can't refer to itself. A function with no arguments is computed again at each call.
+- `main`'s value is computed in full before any of it is printed.
+- `report` runs the translation without the analysis first, so the error that it gives is the lazy
+  program's own. If that run fails, or there's no `main`, it counts only the delays that are written.
+- "Most unforced at once" includes delays that are never forced.
+- An eager program may nest 4,000 levels deep, so every translation can be read back.
