@@ -60,7 +60,10 @@ other, but can't be passed as values. `#` starts a comment, and `_` is a name th
 In a lazy program, an argument, a `let` and each part of a pair or a list are computed when they're
 first used. An eager program computes them at once, and has two more forms. `delay(e)` postpones `e`.
 `force(d)` computes a delay the first time and remembers its value, and returns any other value as it
-is. An expression may nest 2,000 levels deep, and each item of a list in brackets is a level.
+is. Constants, names, pairs and list cells have nothing to compute, so the translation delays only
+their parts.
+
+An expression may nest 2,000 levels deep, and each item of a list in brackets is a level.
 
 ## What's proved
 src/meaning.stet says what lazy and eager programs mean. By that meaning:
@@ -70,8 +73,8 @@ src/meaning.stet says what lazy and eager programs mean. By that meaning:
   the `let` can't return without what's found needed. The search for those needs isn't proved: its
   answer goes through a proved check on every run.
 
-Separately, the heap hands out each delay's work at most once, and a finished delay gives back the
-value that was stored in it.
+Separately, the heap hands out each delay's work at most once, and forcing a finished delay gives
+the value that it holds.
 
 ## What's only tested
 The parser, the printer, the arithmetic, the counts, and the machine that runs eager programs, with

@@ -327,6 +327,8 @@ proof fn evaluation_matches(
           and if needed[at] { given[at] is not :delay(_, _) }
       } by {
         if needed[at] { argument_is_needed(analysis, id, at, closures, fuel - 1) }
+
+        // The call returns, so a needed argument isn't stuck, and it's safe to evaluate it first.
         stays_stuck(program, arguments[at], scope, fuel)
         passing_matches(runs, codes[at], arguments[at], needed[at], values, scope, ready, fuel)
       }
@@ -407,6 +409,7 @@ proof fn parts_match(runs: Runs, value: Eager, lazy_value: Lazy, depth: Int) {
 
   (program, output, limit) = (runs.analysis.program, runs.output, runs.limit)
   if value is :joined(_, a, b) and lazy_value is :joined(_, first, second) {
+    // Printing forces both parts.
     forcing_matches(runs, a, first)
     forcing_matches(runs, b, second)
     parts_match(runs, forced(output, a, limit), resumed(program, first, limit), depth - 1)
