@@ -47,6 +47,13 @@ fn main() -> u8 {
 }
 
 fn perform(command: Command) {
+  // What's translated is the program that was read, so `translate`'s claims are about that one.
+  claim before translate(analysis) {
+    last load(_, :lazy) returned program and analysis.program == program
+  }
+
+  claim before printer.program_text(eager) { translate returned eager }
+
   match command {
     :report(file, numbers, limits) => print_report(load(file, :lazy), numbers, limits)
     :compile(file, options) => {
@@ -63,6 +70,15 @@ fn perform(command: Command) {
 }
 
 fn print_report(program: Program, numbers: [Int], limits: Limits) {
+  // Only translations are run, and the counts "with analysis" are those of the one that's printed.
+  claim before run(eager, _, inputs, _) { translate returned eager and inputs == numbers }
+  claim before report.delays_table(eager, runs) {
+    printer.program_text(eager.analyzed) called
+      and if runs is some(counts) {
+        last run(eager.analyzed, _, _, _) returned ran and ran.counts == counts.analyzed
+      }
+  }
+
   entry = find_main(program, numbers)
   analysis = analyze(program)
   eager = Both { plain: translate(Analysis.skipped(program)), analyzed: translate(analysis) }

@@ -39,6 +39,15 @@ pub fn Analysis.checked(program: Program, take facts: Facts) -> Analysis? {
 
 // An analysis that finds nothing, to compare with.
 pub fn Analysis.skipped(program: Program) -> Analysis {
+  claim result.program == program
+  claim every function: FunctionId {
+    every position: Slot { not result.finds_argument_needed(function, position) }
+  }
+
+  claim every body: Expr {
+    every variable: Slot { not result.finds_variable_needed(body, variable) }
+  }
+
   Analysis { program, facts: [], is_skipped: true }
 }
 

@@ -17,6 +17,8 @@ type Solver {
 }
 
 pub fn analyze(program: Program) -> Analysis {
+  claim result.program == program
+
   count = program.functions.size
   var solver = Solver {
     program,
