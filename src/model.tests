@@ -1,5 +1,6 @@
 // A plain lazy interpreter, to compare the translations with. It postpones every argument, `let`
 // and part of a pair or a list, and computes each one the first time that it's used.
+import ./samples
 import ./syntax { Constant, Expr, Operator, Program, Shape }
 
 // The program failed, or ran for too long to tell.
@@ -126,4 +127,17 @@ fn operate(operator: Operator, a: i128, b: i128) -> Constant {
 fn quotient(a: i128, b: i128) -> i128 {
   if b == 0 { fail NoValue {} }
   if a % b != 0 and (a < 0) != (b < 0) { a / b - 1 } else { a / b }
+}
+
+test "the random programs return values of every shape" {
+  var outlines = Set<Text>()
+  for seed in 0..2_000 {
+    value = run(samples.program(u64(seed)), 3).value catch _ { continue }
+    outlines.add(value.bytes.filter(byte => not byte.is_digit() and byte != '-').utf8_lossy())
+  }
+
+  // With its numbers left out, this is how a pair of numbers starts, a list of pairs, and so on.
+  for start in ["(, )", "[(, )", "[[, ]", "(, [", "((, ), ", "[true"] {
+    expect outlines.any(outline => outline.starts_with(start))
+  }
 }

@@ -1,36 +1,76 @@
 // Makes random lazy programs. Most are well typed and count down as they recurse, so that they
 // return a value. Errors, wrong types and endless calls are scattered through them, so that
-// evaluating anything too early shows.
+// evaluating anything too early shows. Their variables share a few names, and so hide each other.
 import random
-import ./syntax { Expr, Function, Names, Operator, Program }
+import ./syntax { Expr, Function, Names, Operator, Program, Slot }
 
-// A list holds numbers, and a pair holds a number and a list.
-type Sort = number | truth | list | pair
+type Sort = number | truth | list(item: Sort) | pair(Sort, Sort)
+
+data Variable { name: Text, sort: Sort }
 
 // The first parameter is the countdown.
-data Signature { parameters: List<Sort>, returns: Sort }
+data Signature { parameters: List<Variable>, returns: Sort }
+
+// Nothing hides the countdown. `f1` is also a function's name, and `iffy` starts with a keyword.
+const countdown = "n"
+const variable_names: List<Text> = ["a", "b", "c", "f1", "iffy", "_"]
+
+const messages: List<Text> = ["planted", "", "fun # in", "déjà vu"]
 
 type Maker {
   rng: random.Rng,
+  sorts: List<Sort> = [],  // A program uses only a few, so that its variables and functions fit.
   signatures: List<Signature> = [],
-  scope: List<Sort> = [],
+  scope: List<Variable> = [],
   first_callable: Size = 0,
 }
 
-// The program's first function takes one number.
+// The program's first function is `main`, and takes one number.
 pub fn program(seed: u64) -> Program {
   var maker = Maker { rng: random.new(seed) }
+  maker.sorts = [:number, :truth, :list(maker.new_sort(1)), maker.new_pair(1)]
   for id in 0..2 + maker.rng.below(4) {
-    var parameters: List<Sort> = [:number]
-    for _ in 0..if id == 0 { 0 } else { maker.rng.below(4) } { parameters.push(maker.sort()) }
+    var parameters: List<Variable> = [Variable { name: countdown, sort: :number }]
+    for _ in 0..if id == 0 { 0 } else { maker.rng.below(4) } {
+      parameters.push(maker.variable(maker.sort(), parameters))
+    }
+
     maker.signatures.push(Signature { parameters, returns: maker.sort() })
   }
 
   Program { functions: List.filled_by(maker.signatures.size, id => maker.function(id)) }
 }
 
+fn Maker.new_sort(edit self, depth: Int) -> Sort {
+  match @rng.below(if depth == 0 { 4 } else { 8 }) {
+    0..=2 => :number
+    3 => :truth
+    4 | 5 => :list(@new_sort(depth - 1))
+    else => @new_pair(depth - 1)
+  }
+}
+
+fn Maker.new_pair(edit self, depth: Int) -> Sort { :pair(@new_sort(depth), @new_sort(depth)) }
+
 fn Maker.sort(edit self) -> Sort {
-  if @rng.below(2) == 0 { :number } else { Sort.all[@rng.below(4)] }
+  if @rng.below(2) == 0 { :number } else { @sorts[@rng.below(@sorts.size)] }
+}
+
+// Only `_` may be repeated in one heading or pattern.
+fn Maker.variable(edit self, sort: Sort, siblings: [Variable]) -> Variable {
+  names = variable_names.filter(name => name == "_" or siblings.all(other => other.name != name))
+  Variable { name: names[@rng.below(names.size)], sort }
+}
+
+// The variables that an expression can name here.
+fn Maker.visible(self) -> List<Slot> {
+  var slots = List<Slot>()
+  for slot, variable in @scope {
+    is_hidden = @scope[slot + 1..].any(later => later.name == variable.name)
+    if variable.name != "_" and not is_hidden { slots.push(slot) }
+  }
+
+  slots
 }
 
 fn Maker.function(edit self, id: Size) -> Function {
@@ -44,33 +84,49 @@ fn Maker.function(edit self, id: Size) -> Function {
     body = :branch(is_over, body, @expr(signature.returns, 4))
   }
 
-  Function { name: "f{id}", parameters: List.filled_by(@scope.size, slot => "v{slot}"), body }
+  name = if id == 0 { "main" } else { "f{id}" }
+  Function { name, parameters: @scope.map(parameter => parameter.name), body }
 }
 
 fn Maker.expr(edit self, sort: Sort, depth: Int) -> Expr {
   if depth == 0 { return @leaf(sort) }
-  slot = @scope.size
-  names = Names { first: "v{slot}", second: "v{slot + 1}" }
   match @rng.below(12) {
     0 => @leaf(sort)
     1 | 2 => :branch(@expr(:truth, depth - 1), @expr(sort, depth - 1), @expr(sort, depth - 1))
     3 | 4 => {
-      bound = @sort()
-      :bind(names.first, @expr(bound, depth - 1), @expr_with([bound], sort, depth - 1))
+      bound = @variable(@sort(), [])
+      :bind(bound.name, @expr(bound.sort, depth - 1), @expr_with([bound], sort, depth - 1))
     }
-    5 => :split_pair(@expr(:pair, depth - 1), names, @expr_with([:number, :list], sort, depth - 1))
-    6 => :split_list(
-      @expr(:list, depth - 1),
-      @expr(sort, depth - 1),
-      names,
-      @expr_with([:number, :list], sort, depth - 1),
-    )
+    5 | 6 => @split(sort, depth - 1)
     7..=9 => @call(sort, depth - 1) else @built(sort, depth - 1)
     else => @built(sort, depth - 1)
   }
 }
 
-fn Maker.expr_with(edit self, bound: [Sort], sort: Sort, depth: Int) -> Expr {
+// Takes apart a pair or a list, which may have come out of another.
+fn Maker.split(edit self, sort: Sort, depth: Int) -> Expr {
+  known = @sorts + @scope.map(variable => variable.sort)
+  wholes = known.filter(whole => whole is :list(_) | :pair(_, _))
+  whole = wholes[@rng.below(wholes.size)]
+  (first_sort, second_sort) = parts_of(whole)
+  first = @variable(first_sort, [])
+  second = @variable(second_sort, [first])
+  names = Names { first: first.name, second: second.name }
+  subject = @expr(whole, depth)
+  body = @expr_with([first, second], sort, depth)
+  if whole is :pair(_, _) { return :split_pair(subject, names, body) }
+  :split_list(subject, @expr(sort, depth), names, body)
+}
+
+fn parts_of(whole: Sort) -> (Sort, Sort) {
+  match whole {
+    :list(item) => (item, whole)
+    :pair(first, second) => (first, second)
+    :number | :truth => panic("only a pair or a list has parts")
+  }
+}
+
+fn Maker.expr_with(edit self, bound: [Variable], sort: Sort, depth: Int) -> Expr {
   @scope.extend(bound)
   expr = @expr(sort, depth)
   @scope.truncate(@scope.size - bound.size)
@@ -87,39 +143,64 @@ fn Maker.call(edit self, sort: Sort, depth: Int) -> Expr? {
   step = if @rng.below(30) == 0 { 0 } else { 1 }
   var arguments: List<Expr> = [:operation(:subtract, :variable(0), :constant(:number(step)))]
   for parameter in copy @signatures[id].parameters[1..] {
-    arguments.push(@expr(parameter, @rng.below(depth + 1)))
+    arguments.push(@expr(parameter.sort, @rng.below(depth + 1)))
   }
 
   :call(id, arguments)
 }
 
 fn Maker.built(edit self, sort: Sort, depth: Int) -> Expr {
-  first = @expr(:number, depth)
   match sort {
     :number | :truth => {
       operators =
         Operator.all.filter(operator => (operator.level is :comparison) == (sort is :truth))
-      :operation(operators[@rng.below(operators.size)], first, @expr(:number, depth))
+      :operation(
+        operators[@rng.below(operators.size)],
+        @expr(:number, depth),
+        @expr(:number, depth),
+      )
     }
-    :list => :join(:cell, first, @expr(:list, depth))
-    :pair => :join(:pair, first, @expr(:list, depth))
+    :list(item) => :join(:cell, @expr(item, depth), @expr(sort, depth))
+    :pair(first, second) => :join(:pair, @expr(first, depth), @expr(second, depth))
   }
 }
 
 fn Maker.leaf(edit self, sort: Sort) -> Expr {
-  var slots = List<Size>()
-  for slot, other in @scope {
-    if other == sort { slots.push(slot) }
-  }
-
+  visible = @visible()
+  fitting = visible.filter(slot => @scope[slot].sort == sort)
   roll = @rng.below(100)
-  if roll < 3 { return :error("planted") }
-  if roll < 4 { return :variable(@rng.below(@scope.size)) }
-  if roll < 80 and @rng.choice(slots) is some(slot) { return :variable(slot) }
+  if roll < 3 { return :error(messages[@rng.below(messages.size)]) }
+  if roll < 4 { return :variable(visible[@rng.below(visible.size)]) }
+  if roll < 80 and @rng.choice(fitting) is some(slot) { return :variable(slot) }
   match sort {
     :number => :constant(:number(@rng.below(12) - 3))
     :truth => :constant(:truth(@rng.below(2) == 0))
-    :list => :constant(:empty)
-    :pair => @built(:pair, 0)
+    :list(_) => if @rng.below(3) == 0 { @built(sort, 0) } else { :constant(:empty) }
+    :pair(_, _) => @built(sort, 0)
   }
+}
+
+// Says whether the expression uses a variable that hides another.
+fn uses_hiding_name(expr: Expr, scope: [Text]) -> Bool {
+  if expr is :variable(slot) { return scope[..slot].has(scope[slot]) }
+
+  bound: List<Text> = match expr {
+    :bind(name, _, _) => [name]
+    :split_pair(_, names, _) | :split_list(_, _, names, _) => [names.first, names.second]
+    else => []
+  }
+
+  var is_found = false
+  expr.each_child((child, count) => {
+    is_found = is_found or uses_hiding_name(child, scope + bound[..count])
+  })
+
+  is_found
+}
+
+test "many programs use a name that hides another" {
+  programs = List.filled_by(200, seed => program(u64(seed)))
+  expect programs.count(sample => {
+    sample.functions.any(function => uses_hiding_name(function.body, function.parameters))
+  }) > 100
 }
