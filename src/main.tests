@@ -47,6 +47,29 @@ test "report prints the needs, the translation, the value and the delays" with s
   })
 }
 
+// No two numbers in a row or a column are the same, so each has to be in its place.
+test "report tells the delays that were computed from those that weren't" with scenarios {
+  source = """
+    fun main(n) = first((count(n, 0), n / 0))
+    fun count(n, total) = if n == 0 then total else count(n - 1, total + first((n * 2, 0)))
+    fun first(pair) = case pair of (a, _) -> a
+    """
+  expected = """
+    Value
+      110
+
+    Delays                    without analysis  with analysis
+      written in the program                 5              3
+      created                               32             12
+      computed                              31             11
+      most unforced at once                 12              2
+
+    """
+  with_tool(() => {
+    expect run_command("report - 10", input: source).stdout.ends_with(expected)
+  })
+}
+
 test "a program with no main is reported without a run" with scenarios {
   source = "fun pick(a, _) = a  fun wrap(a) = [a + 1]  fun spin(a) = spin(a + 1)"
   with_tool(() => {

@@ -6,7 +6,7 @@ import ./syntax { Constant, Expr, Operator, Program, Shape }
 // The program failed, or ran for too long to tell.
 pub data NoValue {}
 
-pub data Outcome { value: Text, calls: Int, returns: List<Return> }
+pub data Outcome { value: Text, calls: Int, resumed: Int, returns: List<Return> }
 
 // A call that returned, and which of its arguments had been computed by then.
 pub data Return { function: Size, was_computed: List<Bool> }
@@ -19,6 +19,7 @@ type Model {
   thunks: List<Thunk> = [],
   steps_left: Int = 2_000,
   calls: Int = 0,
+  resumed: Int = 0,  // the postponed expressions that were used, and had something to compute
   returns: List<Return> = [],
 }
 
@@ -27,7 +28,7 @@ pub fn run(program: Program, input: Int) -> Outcome {
   var model = Model { program, thunks: [:computed(:constant(:number(input)))] }
   result = model.evaluate(program.functions[0].body, [0])
   value = model.show(result)
-  Outcome { value, calls: model.calls, returns: model.returns }
+  Outcome { value, calls: model.calls, resumed: model.resumed, returns: model.returns }
 }
 
 fn Model.evaluate(edit self, expr: Expr, scope: [Size]) -> Value {
@@ -81,7 +82,10 @@ fn Model.postpone(edit self, expr: Expr, scope: [Size]) -> Size {
 fn Model.use(edit self, thunk: Size) -> Value {
   value = match copy @thunks[thunk] {
     :computed(value) => value
-    :postponed(expr, scope) => @evaluate(expr, scope)
+    :postponed(expr, scope) => {
+      if expr is not :constant(_) | :variable(_) | :join(_, _, _) { @resumed += 1 }
+      @evaluate(expr, scope)
+    }
   }
 
   @thunks[thunk] = :computed(value)
@@ -106,7 +110,7 @@ fn Model.show(edit self, value: Value) -> Text {
   }
 }
 
-fn operate(operator: Operator, a: i128, b: i128) -> Constant {
+pub fn operate(operator: Operator, a: i128, b: i128) -> Constant {
   exact = match operator {
     :equal => return :truth(a == b)
     :unequal => return :truth(a != b)

@@ -1,3 +1,4 @@
+import ./eager_model
 import ./machine
 import ./model
 import ./parser
@@ -33,12 +34,15 @@ test "what's already a value is passed as it is" {
   expect translated("let a = 1 in y and a") == "let a = 1 in y and a"
 }
 
-// Runs a translation from its printed text, as a user would.
+// Runs a translation from its printed text, as a user would, and checks each of its counts.
 fn run_printed(analysis: Analysis, input: Int) -> machine.Run {
   eager = translate(analysis)
   reread = parser.parse(printer.program_text(eager), :eager)
   expect reread == eager
-  machine.run(reread, 0, [input], machine.Options { max_calls: 10_000, collects_always: true })
+  options = machine.Options { max_calls: 10_000, collects_always: true }
+  run = machine.run(reread, 0, [input], options)
+  expect run == eager_model.run(eager, input)
+  run
 }
 
 // Checks every rule on one random program. Returns the delays that the analysis saved, or none if
@@ -63,8 +67,12 @@ fn compare_with_model(seed: u64, input: Int) -> Int? {
     expect run.counts.calls == lazy.calls
   }
 
-  expect analyzed.counts.delays_created <= plain.counts.delays_created
-  plain.counts.delays_created - analyzed.counts.delays_created
+  expect plain.counts.delays_computed == lazy.resumed
+
+  // The analysis only saves delays that would have been computed.
+  saved = plain.counts.delays_created - analyzed.counts.delays_created
+  expect saved >= 0 and saved == plain.counts.delays_computed - analyzed.counts.delays_computed
+  saved
 }
 
 test "translations agree with a lazy interpreter" (seed: u64, input: u8) {
