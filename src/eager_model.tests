@@ -1,7 +1,7 @@
 // A plain interpreter for eager programs, to compare the machine and its counts with. It walks the
 // tree, and has no instructions, frames or garbage collector.
 import ./machine { Counts, Run }
-import ./model { NoValue, operate }
+import ./model { NoValue, is_step, operate }
 import ./syntax { Constant, Expr, Program, Shape }
 
 type Value = constant(Constant) | joined(Shape, first: Size, second: Size) | delay(Size)
@@ -11,8 +11,9 @@ type Model {
   program: read Program,
   parts: List<Value> = [],
   delays: List<Delay> = [],
-  steps_left: Int = 4_000,
+  fuel: Int = 4_000,
   calls: Size = 0,
+  steps: Size = 0,
   most_unforced: Int = 0,
 }
 
@@ -27,6 +28,7 @@ pub fn run(program: Program, input: Int) -> Run {
 fn Model.counts(self) -> Counts {
   Counts {
     calls: @calls,
+    steps: @steps,
     delays_created: @delays.size,
     delays_computed: @delays.count(delay => delay is :done(_)),
     most_unforced: @most_unforced,
@@ -34,8 +36,9 @@ fn Model.counts(self) -> Counts {
 }
 
 fn Model.evaluate(edit self, expr: Expr, scope: [Value]) -> Value {
-  @steps_left -= 1
-  if @steps_left < 0 { fail NoValue {} }
+  @fuel -= 1
+  if @fuel < 0 { fail NoValue {} }
+  if is_step(expr) { @steps += 1 }
   match expr {
     :constant(constant) => :constant(constant)
     :variable(slot) => scope[slot]

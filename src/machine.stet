@@ -14,6 +14,7 @@ pub data Run { value: Text, counts: Counts }
 
 pub data Counts {
   calls: Size,
+  steps: Size,  // operators, `if`s and `case`s. Tests use this to see work being done twice.
   delays_created: Size,
   delays_computed: Size,
   most_unforced: Int,  // the most delays, at one time, that had been created and not yet forced
@@ -40,6 +41,7 @@ type Machine {
   position: Size = 0,  // the next instruction
   base: Size = 0,      // where the running frame starts in the stack
   calls: Size = 0,
+  steps: Size = 0,
   unprinted: List<Piece> = [],
 }
 
@@ -71,6 +73,7 @@ fn Machine.located(self, error: RunError, program: Program) -> RunError {
 fn Machine.counts(self) -> Counts {
   Counts {
     calls: @calls,
+    steps: @steps,
     delays_created: @heap.delays_created,
     delays_computed: @heap.delays_started,
     most_unforced: @heap.most_unforced,
@@ -93,16 +96,16 @@ inline fn Machine.step(edit self, instruction: Instruction) {
     :load(offset) => @stack.push(@stack[@base + offset])
     :operate(operator) => @operate(operator)
     :jump(to) => @position = to
-    :jump_unless(to) => match @pop() {
+    :jump_unless(to) => match @inspect() {
       :constant(:truth(truth)) => if not truth { @position = to }
       other => fail mismatch("true or false", other)
     }
     :join(shape) => @join(shape)
-    :split_pair => match @pop() {
+    :split_pair => match @inspect() {
       :joined(:pair, address) => @push_parts(address)
       other => fail mismatch("a pair", other)
     }
-    :split_list(if_empty) => match @pop() {
+    :split_list(if_empty) => match @inspect() {
       :joined(:cell, address) => @push_parts(address)
       :constant(:empty) => @position = if_empty
       other => fail mismatch("a list", other)
@@ -127,8 +130,14 @@ inline fn Machine.step(edit self, instruction: Instruction) {
 
 fn Machine.pop(edit self) -> Value { @stack.pop() else panic("an instruction has its operands") }
 
+// Pops the value that an operator, an `if` or a `case` looks at, and counts that step.
+fn Machine.inspect(edit self) -> Value {
+  @steps += 1
+  @pop()
+}
+
 fn Machine.operate(edit self, operator: Operator) {
-  right = @pop()
+  right = @inspect()
   left = @pop()
   :constant(:number(a)) = left else fail mismatch("a number for `{operator.symbol}`", left)
   :constant(:number(b)) = right else fail mismatch("a number for `{operator.symbol}`", right)

@@ -36,7 +36,14 @@ test "a delay is computed once, however often it's forced" {
   result = ran("fun f() = let x = delay(g()) in (force(x) + force(x), x) fun g() = 21")
   expect result.value == "(42, 21)"
   expect result.counts
-    == Counts { calls: 1, delays_created: 1, delays_computed: 1, most_unforced: 1 }
+    == Counts { calls: 1, steps: 1, delays_created: 1, delays_computed: 1, most_unforced: 1 }
+}
+
+test "work with no call in it isn't done twice either" {
+  // Each delay uses the one before it twice, so without sharing there would be 2^20 additions.
+  doublings = "let x = delay(force(x) + force(x)) in ".repeat(20)
+  result = ran("fun f() = let x = 1 in {doublings}[x, x]")
+  expect result.value == "[1048576, 1048576]" and result.counts.steps == 20
 }
 
 test "a long chain of delays can be forced" {

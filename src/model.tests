@@ -6,7 +6,7 @@ import ./syntax { Constant, Expr, Operator, Program, Shape }
 // The program failed, or ran for too long to tell.
 pub data NoValue {}
 
-pub data Outcome { value: Text, calls: Int, resumed: Int, returns: List<Return> }
+pub data Outcome { value: Text, calls: Int, steps: Int, resumed: Int, returns: List<Return> }
 
 // A call that returned, and which of its arguments had been computed by then.
 pub data Return { function: Size, was_computed: List<Bool> }
@@ -17,8 +17,9 @@ type Thunk = postponed(Expr, scope: List<Size>) | computed(Value)
 type Model {
   program: read Program,
   thunks: List<Thunk> = [],
-  steps_left: Int = 2_000,
+  fuel: Int = 2_000,
   calls: Int = 0,
+  steps: Int = 0,
   resumed: Int = 0,  // the postponed expressions that were used, and had something to compute
   returns: List<Return> = [],
 }
@@ -28,12 +29,19 @@ pub fn run(program: Program, input: Int) -> Outcome {
   var model = Model { program, thunks: [:computed(:constant(:number(input)))] }
   result = model.evaluate(program.functions[0].body, [0])
   value = model.show(result)
-  Outcome { value, calls: model.calls, resumed: model.resumed, returns: model.returns }
+  Outcome {
+    value,
+    calls: model.calls,
+    steps: model.steps,
+    resumed: model.resumed,
+    returns: model.returns,
+  }
 }
 
 fn Model.evaluate(edit self, expr: Expr, scope: [Size]) -> Value {
-  @steps_left -= 1
-  if @steps_left < 0 { fail NoValue {} }
+  @fuel -= 1
+  if @fuel < 0 { fail NoValue {} }
+  if is_step(expr) { @steps += 1 }
   match expr {
     :constant(constant) => :constant(constant)
     :variable(slot) => @use(scope[slot])
@@ -108,6 +116,10 @@ fn Model.show(edit self, value: Value) -> Text {
       "[{items.join(", ")}]"
     }
   }
+}
+
+pub fn is_step(expr: Expr) -> Bool {
+  expr is :operation(_, _, _) | :branch(_, _, _) | :split_pair(_, _, _) | :split_list(_, _, _, _)
 }
 
 pub fn operate(operator: Operator, a: i128, b: i128) -> Constant {

@@ -63,8 +63,8 @@ fn compare_with_model(seed: u64, input: Int) -> Int? {
   for run in [plain, analyzed] {
     expect run.value == lazy.value
 
-    // Computing anything twice, or anything that laziness leaves out, would make more calls.
-    expect run.counts.calls == lazy.calls
+    // Computing anything twice, or anything that laziness leaves out, would take more of these.
+    expect run.counts.calls == lazy.calls and run.counts.steps == lazy.steps
   }
 
   expect plain.counts.delays_computed == lazy.resumed
