@@ -1,7 +1,7 @@
 // A plain interpreter for eager programs, to compare the machine and its counts with. It walks the
 // tree, and has no instructions, frames or garbage collector.
 import ./machine { Counts, Run }
-import ./model { NoValue, is_step, operate }
+import ./model { NoValue, is_step, max_calls, operate }
 import ./syntax { Constant, Expr, Program, Shape }
 
 type Value = constant(Constant) | joined(Shape, first: Size, second: Size) | delay(Size)
@@ -11,14 +11,37 @@ type Model {
   program: read Program,
   parts: List<Value> = [],
   delays: List<Delay> = [],
-  fuel: Int = 4_000,
   calls: Size = 0,
   steps: Size = 0,
   most_unforced: Int = 0,
 }
 
-// Runs the program's first function.
-pub fn run(program: Program, input: Int) -> Run {
+// How a run ends.
+pub type Ending = returned(Run) | failed(NoValue)
+
+// Runs the program's first function on the machine, and expects it to end as it does here.
+pub fn checked_ending(program: Program, input: Int) -> Ending {
+  options = machine.Options { max_calls, collects_always: true }
+  ending = Ending.returned(machine.run(program, 0, [input], options)) catch error {
+    :failed(reason_in(error.message))
+  }
+
+  expect ending == (Ending.returned(run(program, input)) catch reason { :failed(reason) })
+  ending
+}
+
+// Reads one of the machine's messages, which may start by naming a function.
+fn reason_in(message: Str) -> NoValue {
+  text = message.cut_text("`: ").1 else message
+  if text.starts_with("expected ") or text.ends_with("holds another delay") { return :wrong_kind }
+  match text {
+    "a number doesn't fit in 64 bits" => :overflow
+    "division by zero" => :division_by_zero
+    else => if text == "stopped after {max_calls} calls" { :too_many_calls } else { :error(text) }
+  }
+}
+
+fn run(program: Program, input: Int) -> Run {
   var model = Model { program }
   result = model.evaluate(program.functions[0].body, [:constant(:number(input))])
   value = model.show(result)
@@ -36,19 +59,17 @@ fn Model.counts(self) -> Counts {
 }
 
 fn Model.evaluate(edit self, expr: Expr, scope: [Value]) -> Value {
-  @fuel -= 1
-  if @fuel < 0 { fail NoValue {} }
   if is_step(expr) { @steps += 1 }
   match expr {
     :constant(constant) => :constant(constant)
     :variable(slot) => scope[slot]
     :operation(operator, left, right) => {
       operands = (@evaluate(left, scope), @evaluate(right, scope))
-      (:constant(:number(a)), :constant(:number(b))) = operands else fail NoValue {}
+      (:constant(:number(a)), :constant(:number(b))) = operands else fail NoValue.wrong_kind
       :constant(operate(operator, a, b))
     }
     :branch(condition, if_true, if_false) => {
-      :constant(:truth(truth)) = @evaluate(condition, scope) else fail NoValue {}
+      :constant(:truth(truth)) = @evaluate(condition, scope) else fail NoValue.wrong_kind
       if truth { @evaluate(if_true, scope) } else { @evaluate(if_false, scope) }
     }
     :bind(_, value, body) => {
@@ -57,21 +78,22 @@ fn Model.evaluate(edit self, expr: Expr, scope: [Value]) -> Value {
     }
     :join(shape, first, second) => :joined(shape, @part(first, scope), @part(second, scope))
     :split_pair(pair, _, body) => {
-      :joined(:pair, first, second) = @evaluate(pair, scope) else fail NoValue {}
+      :joined(:pair, first, second) = @evaluate(pair, scope) else fail NoValue.wrong_kind
       @evaluate(body, scope + [@parts[first], @parts[second]])
     }
     :split_list(list, if_empty, _, if_cell) => match @evaluate(list, scope) {
       :constant(:empty) => @evaluate(if_empty, scope)
       :joined(:cell, item, rest) => @evaluate(if_cell, scope + [@parts[item], @parts[rest]])
-      else => fail NoValue {}
+      else => fail NoValue.wrong_kind
     }
     :call(function, arguments) => {
       program = @program
       values = arguments.map(argument => @evaluate(argument, scope))
+      if @calls == max_calls { fail NoValue.too_many_calls }
       @calls += 1
       @evaluate(program.functions[function].body, values)
     }
-    :error(_) => fail NoValue {}
+    :error(message) => fail NoValue.error(message)
     :delay(work) => {
       @delays.push(:unforced(work, scope))
       @most_unforced = max(@most_unforced, @delays.count(delay => delay is :unforced(_, _)))
@@ -105,7 +127,7 @@ fn Model.show(edit self, value: Value) -> Text {
     :constant(:number(number)) => "{number}"
     :constant(:truth(truth)) => if truth { "true" } else { "false" }
     :joined(:pair, first, second) => "({@show(@parts[first])}, {@show(@parts[second])})"
-    :delay(_) => fail NoValue {}
+    :delay(_) => fail NoValue.wrong_kind
     :constant(:empty) | :joined(:cell, _, _) => {
       var items = List<Text>()
       while rest is :joined(:cell, item, others) {
@@ -113,7 +135,7 @@ fn Model.show(edit self, value: Value) -> Text {
         rest = @force(@parts[others])
       }
 
-      if rest is not :constant(:empty) { fail NoValue {} }
+      if rest is not :constant(:empty) { fail NoValue.wrong_kind }
       "[{items.join(", ")}]"
     }
   }

@@ -3,8 +3,9 @@
 import ./samples
 import ./syntax { Constant, Expr, Operator, Program, Shape }
 
-// The program failed, or ran for too long to tell.
-pub data NoValue {}
+pub const max_calls = 500
+
+pub type NoValue = error(Text) | wrong_kind | overflow | division_by_zero | too_many_calls
 
 pub data Outcome { value: Text, calls: Int, steps: Int, resumed: Int, returns: List<Return> }
 
@@ -17,7 +18,6 @@ type Thunk = postponed(Expr, scope: List<Size>) | computed(Value)
 type Model {
   program: read Program,
   thunks: List<Thunk> = [],
-  fuel: Int = 2_000,
   calls: Int = 0,
   steps: Int = 0,
   resumed: Int = 0,  // the postponed expressions that were used, and had something to compute
@@ -39,19 +39,17 @@ pub fn run(program: Program, input: Int) -> Outcome {
 }
 
 fn Model.evaluate(edit self, expr: Expr, scope: [Size]) -> Value {
-  @fuel -= 1
-  if @fuel < 0 { fail NoValue {} }
   if is_step(expr) { @steps += 1 }
   match expr {
     :constant(constant) => :constant(constant)
     :variable(slot) => @use(scope[slot])
     :operation(operator, left, right) => {
-      :constant(:number(a)) = @evaluate(left, scope) else fail NoValue {}
-      :constant(:number(b)) = @evaluate(right, scope) else fail NoValue {}
+      operands = (@evaluate(left, scope), @evaluate(right, scope))
+      (:constant(:number(a)), :constant(:number(b))) = operands else fail NoValue.wrong_kind
       :constant(operate(operator, a, b))
     }
     :branch(condition, if_true, if_false) => {
-      :constant(:truth(truth)) = @evaluate(condition, scope) else fail NoValue {}
+      :constant(:truth(truth)) = @evaluate(condition, scope) else fail NoValue.wrong_kind
       if truth { @evaluate(if_true, scope) } else { @evaluate(if_false, scope) }
     }
     :bind(_, value, body) => {
@@ -60,21 +58,23 @@ fn Model.evaluate(edit self, expr: Expr, scope: [Size]) -> Value {
     }
     :join(shape, first, second) => :joined(shape, @postpone(first, scope), @postpone(second, scope))
     :split_pair(pair, _, body) => {
-      :joined(:pair, first, second) = @evaluate(pair, scope) else fail NoValue {}
+      :joined(:pair, first, second) = @evaluate(pair, scope) else fail NoValue.wrong_kind
       @evaluate(body, scope + [first, second])
     }
     :split_list(list, if_empty, _, if_cell) => match @evaluate(list, scope) {
       :constant(:empty) => @evaluate(if_empty, scope)
       :joined(:cell, item, rest) => @evaluate(if_cell, scope + [item, rest])
-      else => fail NoValue {}
+      else => fail NoValue.wrong_kind
     }
     :call(function, arguments) => @call(function, arguments, scope)
-    :error(_) | :delay(_) | :force(_) => fail NoValue {}
+    :error(message) => fail NoValue.error(message)
+    :delay(_) | :force(_) => panic("these aren't in a lazy program")
   }
 }
 
 fn Model.call(edit self, function: Size, arguments: [Expr], scope: [Size]) -> Value {
   program = @program
+  if @calls == max_calls { fail NoValue.too_many_calls }
   @calls += 1
   thunks = arguments.map(argument => @postpone(argument, scope))
   value = @evaluate(program.functions[function].body, thunks)
@@ -112,7 +112,7 @@ fn Model.show(edit self, value: Value) -> Text {
         rest = @use(others)
       }
 
-      if rest is not :constant(:empty) { fail NoValue {} }
+      if rest is not :constant(:empty) { fail NoValue.wrong_kind }
       "[{items.join(", ")}]"
     }
   }
@@ -137,11 +137,11 @@ pub fn operate(operator: Operator, a: i128, b: i128) -> Constant {
     :remainder => a - b * quotient(a, b)
   }
 
-  :number(Int.of(exact) else fail NoValue {})
+  :number(Int.of(exact) else fail NoValue.overflow)
 }
 
 fn quotient(a: i128, b: i128) -> i128 {
-  if b == 0 { fail NoValue {} }
+  if b == 0 { fail NoValue.division_by_zero }
   if a % b != 0 and (a < 0) != (b < 0) { a / b - 1 } else { a / b }
 }
 
@@ -155,5 +155,22 @@ test "the random programs return values of every shape" {
   // With its numbers left out, this is how a pair of numbers starts, a list of pairs, and so on.
   for start in ["(, )", "[(, )", "[[, ]", "(, [", "((, ), ", "[true"] {
     expect outlines.any(outline => outline.starts_with(start))
+  }
+}
+
+test "the random programs fail in every way" {
+  var reasons = List<NoValue>()
+  for seed in 0..2_000 {
+    _ = run(samples.program(u64(seed)), 3) catch reason { reasons.push_unique(reason) }
+  }
+
+  for reason in [
+    NoValue.error("planted"),
+    :wrong_kind,
+    :overflow,
+    :division_by_zero,
+    :too_many_calls,
+  ] {
+    expect reasons.has(reason)
   }
 }

@@ -173,10 +173,18 @@ fn Maker.leaf(edit self, sort: Sort) -> Expr {
   if roll < 4 { return :variable(visible[@rng.below(visible.size)]) }
   if roll < 80 and @rng.choice(fitting) is some(slot) { return :variable(slot) }
   match sort {
-    :number => :constant(:number(@rng.below(12) - 3))
+    :number => :constant(:number(@number()))
     :truth => :constant(:truth(@rng.below(2) == 0))
     :list(_) => if @rng.below(3) == 0 { @built(sort, 0) } else { :constant(:empty) }
     :pair(_, _) => @built(sort, 0)
+  }
+}
+
+fn Maker.number(edit self) -> Int {
+  match @rng.below(100) {
+    0 => Int.min_value()
+    1 => Int.max_value()
+    else => @rng.below(12) - 3
   }
 }
 

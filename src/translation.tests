@@ -1,5 +1,4 @@
-import ./eager_model
-import ./machine
+import ./eager_model { Ending }
 import ./model
 import ./parser
 import ./printer
@@ -34,15 +33,12 @@ test "what's already a value is passed as it is" {
   expect translated("let a = 1 in y and a") == "let a = 1 in y and a"
 }
 
-// Runs a translation from its printed text, as a user would, and checks each of its counts.
-fn run_printed(analysis: Analysis, input: Int) -> machine.Run {
+// Runs a translation from its printed text, as a user would.
+fn run_printed(analysis: Analysis, input: Int) -> Ending {
   eager = translate(analysis)
   reread = parser.parse(printer.program_text(eager), :eager)
   expect reread == eager
-  options = machine.Options { max_calls: 10_000, collects_always: true }
-  run = machine.run(reread, 0, [input], options)
-  expect run == eager_model.run(eager, input)
-  run
+  eager_model.checked_ending(reread, input)
 }
 
 // Checks every rule on one random program. Returns the delays that the analysis saved, or none if
@@ -50,7 +46,14 @@ fn run_printed(analysis: Analysis, input: Int) -> machine.Run {
 fn compare_with_model(seed: u64, input: Int) -> Int? {
   program = samples.program(seed)
   analysis = solver.analyze(program)
-  lazy = model.run(program, input) catch _ { return none }
+  plain_ending = run_printed(Analysis.skipped(program), input)
+  analyzed_ending = run_printed(analysis, input)
+  lazy = model.run(program, input) catch reason {
+    // The analysis may bring another failure forward, but it can't make a value appear.
+    expect plain_ending == :failed(reason) and analyzed_ending is :failed(_)
+    return none
+  }
+
   for call in lazy.returns {
     expect not analysis.never_returns(call.function)
     for position, was_computed in call.was_computed {
@@ -58,8 +61,8 @@ fn compare_with_model(seed: u64, input: Int) -> Int? {
     }
   }
 
-  plain = run_printed(Analysis.skipped(program), input)
-  analyzed = run_printed(analysis, input)
+  :returned(plain) = plain_ending else panic("the translation lost the value")
+  :returned(analyzed) = analyzed_ending else panic("the analysis lost the value")
   for run in [plain, analyzed] {
     expect run.value == lazy.value
 
