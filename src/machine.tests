@@ -1,4 +1,6 @@
+import ./eager_model
 import ./parser
+import ./samples
 
 fn ran(source: Str) -> Run { run(parser.parse(source, :eager), 0, [], Options {}) }
 
@@ -60,4 +62,17 @@ test "a run stops at its limit on calls" {
   expect run(program, 0, [4], Options { max_calls: 3 }) fails RunError {
     message: "in `f`: stopped after 3 calls",
   }
+}
+
+test "eager programs end as they do in a plain interpreter" (seed: u64, input: u8) {
+  _ = eager_model.checked_ending(samples.program(seed, :eager), input % 6)
+}
+
+test "many of the random eager programs return a value, and leave a delay unforced" {
+  endings =
+    List.filled_by(2_000, seed => eager_model.checked_ending(samples.program(u64(seed), :eager), 3))
+  expect endings.count(ending => ending is :returned(_)) > 1_000
+  expect endings.count(ending => {
+    ending is :returned(run) and 0 < run.counts.delays_computed < run.counts.delays_created
+  }) > 300
 }

@@ -1,5 +1,6 @@
 import ./parser
 import ./samples
+import ./syntax { Dialect }
 
 fn reprinted(source: Str) -> Text { program_text(parser.parse(source, :eager)) }
 
@@ -34,8 +35,9 @@ test "only the parentheses that matter are kept" {
 }
 
 test "a printed program reads back unchanged" {
+  dialect = each(Dialect.lazy, :eager)
   for seed in 0..500 {
-    program = samples.program(u64(seed))
-    expect parser.parse(program_text(program), :lazy) == program
+    program = samples.program(u64(seed), dialect)
+    expect parser.parse(program_text(program), dialect) == program
   }
 }

@@ -1,8 +1,8 @@
-// Makes random lazy programs. Most are well typed and count down as they recurse, so that they
+// Makes random programs. Most are well typed and count down as they recurse, so that they
 // return a value. Errors, wrong types and endless calls are scattered through them, so that
 // evaluating anything too early shows. Their variables share a few names, and so hide each other.
 import random
-import ./syntax { Expr, Function, Names, Operator, Program, Slot }
+import ./syntax { Dialect, Expr, Function, Names, Operator, Program, Slot }
 
 type Sort = number | truth | list(item: Sort) | pair(Sort, Sort)
 
@@ -18,6 +18,7 @@ const variable_names: List<Text> = ["a", "b", "c", "f1", "iffy", "_"]
 const messages: List<Text> = ["planted", "", "fun # in", "déjà vu"]
 
 type Maker {
+  dialect: Dialect,
   rng: random.Rng,
   sorts: List<Sort> = [],  // A program uses only a few, so that its variables and functions fit.
   signatures: List<Signature> = [],
@@ -26,8 +27,8 @@ type Maker {
 }
 
 // The program's first function is `main`, and takes one number.
-pub fn program(seed: u64) -> Program {
-  var maker = Maker { rng: random.new(seed) }
+pub fn program(seed: u64, dialect: Dialect = :lazy) -> Program {
+  var maker = Maker { dialect, rng: random.new(seed) }
   maker.sorts = [:number, :truth, :list(maker.new_sort(1)), maker.new_pair(1)]
   for id in 0..2 + maker.rng.below(4) {
     var parameters: List<Variable> = [Variable { name: countdown, sort: :number }]
@@ -95,12 +96,30 @@ fn Maker.expr(edit self, sort: Sort, depth: Int) -> Expr {
     1 | 2 => :branch(@expr(:truth, depth - 1), @expr(sort, depth - 1), @expr(sort, depth - 1))
     3 | 4 => {
       bound = @variable(@sort(), [])
-      :bind(bound.name, @expr(bound.sort, depth - 1), @expr_with([bound], sort, depth - 1))
+      :bind(bound.name, @passed(bound.sort, depth - 1), @expr_with([bound], sort, depth - 1))
     }
     5 | 6 => @split(sort, depth - 1)
     7..=9 => @call(sort, depth - 1) else @built(sort, depth - 1)
     else => @built(sort, depth - 1)
   }
+}
+
+// Makes an argument, the value of a `let` or a part. An eager program delays these at random, so
+// it has what no translation does, such as a delayed constant or a delay of a delay.
+fn Maker.passed(edit self, sort: Sort, depth: Int) -> Expr {
+  expr = @expr(sort, depth)
+  if @dialect is :lazy { return expr }
+  match @rng.below(40) {
+    0 => :delay(:delay(expr))
+    1 => :force(:delay(:delay(expr)))
+    2..=9 => expr
+    else => :delay(expr)
+  }
+}
+
+// An eager program sometimes forgets to force a variable.
+fn Maker.use(edit self, slot: Slot) -> Expr {
+  if @dialect is :lazy or @rng.below(20) == 0 { :variable(slot) } else { :force(:variable(slot)) }
 }
 
 // Takes apart a pair or a list, which may have come out of another.
@@ -143,7 +162,7 @@ fn Maker.call(edit self, sort: Sort, depth: Int) -> Expr? {
   step = if @rng.below(30) == 0 { 0 } else { 1 }
   var arguments: List<Expr> = [:operation(:subtract, :variable(0), :constant(:number(step)))]
   for parameter in copy @signatures[id].parameters[1..] {
-    arguments.push(@expr(parameter.sort, @rng.below(depth + 1)))
+    arguments.push(@passed(parameter.sort, @rng.below(depth + 1)))
   }
 
   :call(id, arguments)
@@ -160,8 +179,8 @@ fn Maker.built(edit self, sort: Sort, depth: Int) -> Expr {
         @expr(:number, depth),
       )
     }
-    :list(item) => :join(:cell, @expr(item, depth), @expr(sort, depth))
-    :pair(first, second) => :join(:pair, @expr(first, depth), @expr(second, depth))
+    :list(item) => :join(:cell, @passed(item, depth), @passed(sort, depth))
+    :pair(first, second) => :join(:pair, @passed(first, depth), @passed(second, depth))
   }
 }
 
@@ -171,7 +190,7 @@ fn Maker.leaf(edit self, sort: Sort) -> Expr {
   roll = @rng.below(100)
   if roll < 3 { return :error(messages[@rng.below(messages.size)]) }
   if roll < 4 { return :variable(visible[@rng.below(visible.size)]) }
-  if roll < 80 and @rng.choice(fitting) is some(slot) { return :variable(slot) }
+  if roll < 80 and @rng.choice(fitting) is some(slot) { return @use(slot) }
   match sort {
     :number => :constant(:number(@number()))
     :truth => :constant(:truth(@rng.below(2) == 0))
