@@ -15,6 +15,7 @@ expect outcome("(1 + 2 * 3, [1 < 2, 2 <= 1, 2 > 2, 2 >= 2, 1 == 1, 1 != 1])")
 expect outcome("1 + (case [2, 3] of [] -> 0 | x :: _ -> let y = x in y * y) + 10") == "15"
 expect outcome("1 + (case (2, 3) of (a, b) -> if a > b then a else b)") == "4"
 expect outcome("[delay((1, delay([]))), delay(2) :: delay([3])]") == "[(1, []), [2, 3]]"
+expect outcome("delay(1 + 2)") == "3"
 expect outcome("force(1) + force(delay(2))") == "3"
 
 test "an eager program postpones only what it delays" {

@@ -233,12 +233,8 @@ pub spec fn eager_answer(program: Program, trial: Trial) -> Answer? {
   Trial { function, inputs, fuel } = trial
   if not can_call(program, function, inputs.size) { return none }
   arguments = inputs.map(input => Eager.constant(input))
-  eager_in_full(
-    program,
-    eager(program, program.functions[function].body, arguments, fuel),
-    fuel,
-    fuel,
-  )
+  value = eager(program, program.functions[function].body, arguments, fuel)
+  eager_in_full(program, forced(program, value, fuel), fuel, fuel)
 }
 
 pub spec fn eager_in_full(program: Program, value: Eager, fuel: Int, depth: Int) -> Answer? {

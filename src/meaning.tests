@@ -1,9 +1,13 @@
 // The proofs would all hold of a meaning in which every program is stuck, so these tests compare it
 // with what the machine prints.
+import ./eager_model { Ending }
 import ./machine
+import ./needs { Analysis }
 import ./parser
 import ./printer
+import ./samples
 import ./solver
+import ./syntax { Dialect }
 import ./translation
 
 spec fn text_of(answer: Answer) -> [u8] {
@@ -51,4 +55,48 @@ test "the examples mean what the machine prints" {
   expect printed_value(:sum, 4) == "10"
   expect printed_value(:primes, 3) == "[2, 3, 5]"
   expect printed_value(:choose, 4) == "(24, 4)"
+}
+
+// The meaning allows `1 :: 2`, which the machine refuses to print.
+spec fn is_printable(answer: Answer) -> Bool {
+  :joined(shape, first, second) = answer else return true
+  is_printable(first)
+    and is_printable(second)
+    and if shape is :cell { second is :constant(:empty) | :joined(:cell, _, _) }
+}
+
+spec fn is_meant(ending: Ending, meaning: Answer?) -> Bool {
+  if meaning is some(answer) and is_printable(answer) {
+    ending is :returned(run) and run.value.bytes == text_of(answer)
+  } else {
+    ending is :failed(_)
+  }
+}
+
+data Sample { program: Program, ending: Ending }
+
+// Without sharing, a rare program takes exponential time, so the same ones are always tried.
+type Seed = Int where 0 <= it < 1_000
+
+fn sample(seed: Seed, dialect: Dialect) -> Sample {
+  spec trial = Trial { function: 0, inputs: [:number(2)], fuel: 100 }
+  tested claim succeeds
+    and if result.ending != :failed(:too_many_calls) {
+      match dialect {
+        :lazy => is_meant(result.ending, lazy_answer(result.program, trial))
+        :eager => is_meant(result.ending, eager_answer(result.program, trial))
+      }
+    }
+
+  program = samples.program(u64(seed), dialect)
+  eager_program = match dialect {
+    :lazy => translation.translate(Analysis.skipped(program))
+    :eager => program
+  }
+
+  Sample { program, ending: eager_model.checked_ending(eager_program, 2) }
+}
+
+test "random programs mean what the machine prints, and are stuck if it fails" {
+  _ = sample(each(0..1_000), each(Dialect.lazy, :eager))
 }
