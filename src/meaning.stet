@@ -216,6 +216,18 @@ pub spec fn lazy_answer(program: Program, trial: Trial) -> Answer? {
   )
 }
 
+// Says that the call returns this answer, given enough fuel.
+pub spec fn returns_lazily(
+  program: Program,
+  function: FunctionId,
+  inputs: [Constant],
+  answer: Answer,
+) -> Bool {
+  any trial: Trial {
+    trial.function == function and trial.inputs == inputs and lazy_answer(program, trial) == answer
+  }
+}
+
 pub spec fn lazy_in_full(program: Program, value: Lazy, fuel: Int, depth: Int) -> Answer? {
   if depth <= 0 { return none }
   match value {

@@ -3,13 +3,14 @@
 // A variable is either ready, when it's known to hold a value, or else it may hold a delay and is
 // forced wherever it's used. A function's needed parameters are ready, since callers evaluate them.
 import ./meaning {
-  Closure, Eager, Lazy, Trial, all_postponed, each_is_evaluated, eager, eager_answer, eager_in_full,
-  forced, lazy, lazy_answer, lazy_in_full, more_fuel, postponed, resumed, size_of, stays_stuck,
+  Closure, Eager, Lazy, Trial, all_eager, all_postponed, each_is_evaluated, eager, eager_answer,
+  eager_in_full, forced, lazy, lazy_answer, lazy_in_full, more_fuel, postponed, resumed,
+  returns_lazily, size_of, stays_stuck,
 }
 import ./needs { Analysis, argument_is_needed, variable_is_needed }
-import ./syntax { Expr, Function, FunctionId, Program }
+import ./syntax { Expr, Function, FunctionId, Program, Slot }
 
-part proofs/translation
+part proofs/converse, proofs/translation
 
 pub fn translate(analysis: Analysis) -> Program {
   // Only what the analysis found to be needed is evaluated early, and none of that is delayed.
@@ -22,6 +23,15 @@ pub fn translate(analysis: Analysis) -> Program {
     }
   } by {
     answers_match(analysis, result, trial)
+  }
+
+  // And it returns nothing else: what fails or never ends lazily still has no value.
+  claim every trial: Trial {
+    if eager_answer(result, trial) is some(answer) {
+      returns_lazily(analysis.program, trial.function, trial.inputs, answer)
+    }
+  } by {
+    answer_is_lazy(analysis, result, trial)
   }
 
   var functions = List<Function>()
