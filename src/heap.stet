@@ -2,6 +2,8 @@
 // hand out a delay's work, and it hands it out once.
 import ./syntax { Constant, Shape }
 
+part proofs/heap
+
 pub type Address = Size
 pub type Value = constant(Constant) | joined(Shape, Address) | delay(Address)
 
@@ -39,6 +41,55 @@ pub type Heap {
     }
   }
 
+  // Only a free cell is handed out, and only once.
+  claim every address in @free { address < @cells.size and @cells[address] is :free }
+  claim every i in 0..@free.size {
+    every j in 0..i { @free[i] != @free[j] }
+  }
+
+// The values that a cell keeps alive.
+spec fn contents(cell: Cell) -> [Value] {
+  match cell {
+    :parts(first, second) => [first, second]
+    :waiting(_, work) => work.captured
+    :done(value) => [value]
+    :free | :running => []
+  }
+}
+
+spec fn points_at(value: Value, address: Int) -> Bool {
+  value is :joined(_, target) | :delay(target) and target == address
+}
+
+spec data Steps { count: Int }
+
+spec fn leads_to(cells: [Cell], root: Value, address: Int) -> Bool {
+  any steps: Steps { leads_within(cells, root, address, steps.count) }
+}
+
+spec fn leads_within(cells: [Cell], root: Value, address: Int, steps: Int) -> Bool {
+  points_at(root, address)
+    or (steps > 0 and any holder in 0..cells.size {
+      leads_within(cells, root, holder, steps - 1)
+        and any value in contents(cells[holder]) { points_at(value, address) }
+    })
+}
+
+// Says that all that the value led to in the earlier heap is still as it was.
+pub spec fn Heap.keeps(self, earlier: Heap, root: Value) -> Bool {
+  every address in 0..earlier.cells.size {
+    if leads_to(earlier.cells, root, address) {
+      address < @cells.size and @cells[address] == earlier.cells[address]
+    }
+  }
+}
+
+// Says that every cell that was in use in the earlier heap is still as it was.
+spec fn Heap.adds_to(self, earlier: Heap) -> Bool {
+  earlier.cells.size <= @cells.size
+    and every address, cell in earlier.cells { cell is :free or @cells[address] == cell }
+}
+
 pub fn Heap.new() -> Heap { Heap {} }
 
 // Returns the address of a free cell, for the caller to fill.
@@ -50,6 +101,9 @@ fn Heap.allocate(edit self) -> Address {
 }
 
 pub fn Heap.join(edit self, shape: Shape, first: Value, second: Value) -> Value {
+  claim @adds_to(old self)
+  claim result is :joined(same, at) and same == shape and @cells[at] == :parts(first, second)
+
   address = @allocate()
   @cells[address] = :parts(first, second)
   :joined(shape, address)
@@ -61,6 +115,9 @@ pub fn Heap.parts(self, address: Address) -> (Value, Value) {
 }
 
 pub fn Heap.delay(edit self, take work: Work) -> Value {
+  claim @adds_to(old self)
+  claim result is :delay(at) and @cells[at] == :waiting(old @delays_created, old work)
+
   address = @allocate()
   @cells[address] = :waiting(@delays_created, work)
   @delays_created += 1
@@ -98,10 +155,28 @@ pub fn Heap.is_collection_due(self) -> Bool { @allowance <= 0 }
 // Frees every cell that the roots don't lead to. The wait for the next collection grows with the
 // work that this one took, so that collecting takes a fixed share of the time.
 pub fn Heap.collect(edit self, take roots: List<Value>) {
+  claim every root in old roots { @keeps(old self, root) }
+
+  // Whatever else there was can be used again, so garbage doesn't pile up.
+  claim every address in 0..@cells.size {
+    @free.has(address) or any root in old roots { leads_to(old @cells, root, address) }
+  }
+
   root_count = roots.size
   is_reached = reached(@cells, roots)
   @free.clear()
   for address in 0..@cells.size {
+    invariant @cells.size == (old @cells).size
+    invariant every at in 0..@cells.size {
+      @cells[at] == if at < address and not is_reached[at] { :free } else { (old @cells)[at] }
+    }
+
+    invariant every at in @free { at < address and not is_reached[at] }
+    invariant every at in 0..address { is_reached[at] or @free.has(at) }
+    invariant every i in 0..@free.size {
+      every j in 0..i { @free[j] < @free[i] }
+    }
+
     if is_reached[address] { continue }
     @cells[address] = :free
     @free.push(address)
@@ -111,8 +186,22 @@ pub fn Heap.collect(edit self, take roots: List<Value>) {
 }
 
 fn reached(cells: [Cell], take pending: List<Value>) -> List<Bool> {
+  spec roots = old pending
+  claim is_closed(cells, roots, result, [])
+  claim every address in 0..cells.size {
+    result[address] == is_reachable(cells, roots, address)
+  } by {
+    closed_has_reachable(cells, roots, result, address)
+  }
+
+  proof roots_are_reachable(cells, roots)
   var is_reached = List.filled(cells.size, false)
   while pending.pop() is some(value) {
+    invariant is_closed(cells, roots, is_reached, pending)
+    invariant every at in 0..cells.size {
+      if is_covered(is_reached, pending, at) { is_reachable(cells, roots, at) }
+    }
+
     address = match value {
       :constant(_) => continue
       :joined(_, address) | :delay(address) => address
@@ -120,6 +209,7 @@ fn reached(cells: [Cell], take pending: List<Value>) -> List<Bool> {
 
     if is_reached[address] { continue }
     is_reached[address] = true
+    proof contents_are_reachable(cells, roots, address)
     match cells[address] {
       :parts(first, second) => pending.extend([first, second])
       :waiting(_, work) => pending.extend(work.captured)
