@@ -47,6 +47,27 @@ pub type Heap {
     every j in 0..i { @free[i] != @free[j] }
   }
 
+  // No cell points at one that has been freed.
+  claim every cell in @cells {
+    every value in contents(cell) { is_in(@cells, value) }
+  }
+
+// Says that the value is a constant, or points at a cell of its own kind.
+pub spec fn Heap.holds(self, value: Value) -> Bool { is_in(@cells, value) }
+
+spec fn is_in(cells: [Cell], value: Value) -> Bool {
+  match value {
+    :constant(_) => true
+    :joined(_, address) => address < cells.size and cells[address] is :parts(_, _)
+    :delay(address) =>
+      address < cells.size and cells[address] is :waiting(_, _) | :running | :done(_)
+  }
+}
+
+pub spec fn Heap.is_running(self, address: Address) -> Bool {
+  address < @cells.size and @cells[address] is :running
+}
+
 // The values that a cell keeps alive.
 spec fn contents(cell: Cell) -> [Value] {
   match cell {
@@ -101,6 +122,7 @@ fn Heap.allocate(edit self) -> Address {
 }
 
 pub fn Heap.join(edit self, shape: Shape, first: Value, second: Value) -> Value {
+  proved require @holds(first), @holds(second)
   claim @adds_to(old self)
   claim result is :joined(same, at) and same == shape and @cells[at] == :parts(first, second)
 
@@ -110,11 +132,15 @@ pub fn Heap.join(edit self, shape: Shape, first: Value, second: Value) -> Value 
 }
 
 pub fn Heap.parts(self, address: Address) -> (Value, Value) {
+  proved require address < @cells.size and @cells[address] is :parts(_, _)
+  claim @holds(result.0) and @holds(result.1)
+
   :parts(first, second) = @cells[address] else panic("a joined value points at its parts")
   (first, second)
 }
 
 pub fn Heap.delay(edit self, take work: Work) -> Value {
+  proved require every value in work.captured { @holds(value) }
   claim @adds_to(old self)
   claim result is :delay(at) and @cells[at] == :waiting(old @delays_created, old work)
 
@@ -127,6 +153,8 @@ pub fn Heap.delay(edit self, take work: Work) -> Value {
 
 // Whoever is given the work has to run it, and pass its value to `finish`.
 pub fn Heap.force(edit self, address: Address) -> Forced {
+  proved require @holds(:delay(address))
+
   // Work is only handed out by starting a delay, and a finished delay gives its value.
   claim match (old @cells)[address] {
     :waiting(serial, work) => result == :postponed(work) and @started == old @started + [serial]
@@ -145,6 +173,7 @@ pub fn Heap.force(edit self, address: Address) -> Forced {
 
 pub fn Heap.finish(edit self, address: Address, value: Value) {
   require @cells[address] is :running
+  proved require @is_running(address), @holds(value)
   claim @cells == (old @cells).with_item_at(address, :done(value))
 
   @cells[address] = :done(value)
@@ -156,6 +185,13 @@ pub fn Heap.is_collection_due(self) -> Bool { @allowance <= 0 }
 // work that this one took, so that collecting takes a fixed share of the time.
 pub fn Heap.collect(edit self, take roots: List<Value>) {
   claim every root in old roots { @keeps(old self, root) }
+  claim every root in old roots {
+    if (old self).holds(root) { @holds(root) }
+  }
+
+  claim every root in old roots {
+    if root is :delay(address) and (old self).is_running(address) { @is_running(address) }
+  }
 
   // Whatever else there was can be used again, so garbage doesn't pile up.
   claim every address in 0..@cells.size {

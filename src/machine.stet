@@ -44,6 +44,21 @@ type Machine {
   steps: Size = 0,
   unprinted: List<Piece> = [],
 }
+  // Nothing that the machine may go on to use has been freed.
+  claim every value in @stack { @heap.holds(value) }
+  claim every piece in @unprinted {
+    if piece is :value(value) | :rest_of_list(value) { @heap.holds(value) }
+  }
+
+  // A delay's frame is only there while the heap has it running, and no delay has two.
+  claim every caller in @callers {
+    if caller.delay is some(address) { @heap.is_running(address) }
+  }
+  claim every i in 0..@callers.size {
+    every j in 0..i {
+      @callers[i].delay is none or @callers[i].delay != @callers[j].delay
+    }
+  }
 
 // Calls a function, and forces every part of its value to print it.
 pub fn run(program: Program, function: FunctionId, inputs: [Int], options: Options) -> Run {
@@ -82,6 +97,8 @@ fn Machine.counts(self) -> Counts {
 
 // Runs until the outermost frame leaves, and returns its value.
 fn Machine.execute(edit self) -> Value {
+  claim if succeeds { @heap.holds(result) }
+
   while not @callers.is_empty() {
     @position += 1
     @step(@code.instructions[@position - 1])
@@ -154,14 +171,30 @@ fn Machine.join(edit self, shape: Shape) {
 
 // This has to come before an instruction pops its operands, or they would be collected.
 fn Machine.make_room(edit self) {
+  claim every value in @stack { @heap.keeps(old @heap, value) }
+  claim every piece in @unprinted {
+    if piece is :value(value) | :rest_of_list(value) { @heap.keeps(old @heap, value) }
+  }
+
   if not @heap.is_collection_due() and not @options.collects_always { return }
 
   var roots = copy @stack
-  for caller in @callers {
+  for at, caller in @callers {
+    invariant @stack.is_prefix_of(roots)
+    invariant every done in @callers[..at] {
+      if done.delay is some(address) { roots.has(:delay(address)) }
+    }
+
     if caller.delay is some(address) { roots.push(:delay(address)) }
   }
 
-  for piece in @unprinted {
+  spec earlier = roots
+  for at, piece in @unprinted {
+    invariant earlier.is_prefix_of(roots)
+    invariant every done in @unprinted[..at] {
+      if done is :value(value) | :rest_of_list(value) { roots.has(value) }
+    }
+
     if piece is :value(value) | :rest_of_list(value) { roots.push(value) }
   }
 
@@ -169,6 +202,8 @@ fn Machine.make_room(edit self) {
 }
 
 fn Machine.push_parts(edit self, address: Address) {
+  proved require @heap.holds(:joined(:pair, address))
+
   (first, second) = @heap.parts(address)
   @stack.push(first)
   @stack.push(second)
@@ -184,6 +219,10 @@ fn Machine.count_call(edit self) {
 
 // Starts a frame with the top `size` values.
 fn Machine.push_frame(edit self, size: Size, delay: Address?) {
+  proved require if delay is some(address) {
+    @heap.is_running(address) and every caller in @callers { caller.delay != delay }
+  }
+
   @callers.push(Caller { position: @position, base: @base, delay })
   @base = @stack.size - size
 }
@@ -208,6 +247,8 @@ fn Machine.delay(edit self, captured: Size, end: Size) {
 // Pushes what a delay holds, or else starts the frame that will. Any other value is its own result,
 // which is why a constant can be passed where a delay might be.
 fn Machine.force(edit self, value: Value) {
+  proved require @heap.holds(value)
+
   :delay(address) = value else return @stack.push(value)
   match @heap.force(address) {
     :computed(computed) => @stack.push(computed)
@@ -220,6 +261,8 @@ fn Machine.force(edit self, value: Value) {
 }
 
 fn Machine.print(edit self, result: Value) -> Text {
+  proved require @heap.holds(result)
+
   var out = ""
   @unprinted.push(:value(result))
   while @unprinted.pop() is some(piece) {
@@ -247,12 +290,17 @@ fn Machine.print(edit self, result: Value) -> Text {
 }
 
 fn Machine.print_cell(edit self, before: Str, address: Address, edit out: Text) {
+  proved require @heap.holds(:joined(:cell, address))
+
   (item, rest) = @heap.parts(address)
   out.add(before)
   @unprinted.extend([:rest_of_list(rest), :value(item)])
 }
 
 fn Machine.forced(edit self, value: Value) -> Value {
+  proved require @heap.holds(value)
+  claim if succeeds { @heap.holds(result) }
+
   @force(value)
   @execute()
 }
