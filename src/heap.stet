@@ -40,6 +40,16 @@ pub type Heap {
       if @cells[i] is :waiting(a, _) and @cells[j] is :waiting(b, _) { a != b }
     }
   }
+  claim @delays_started == @started.size
+
+  // A computed delay keeps its value until it's collected.
+  claim every method {
+    every address, cell in old @cells {
+      if cell is :done(_) {
+        address < @cells.size and (@cells[address] == cell or @cells[address] is :free)
+      }
+    }
+  }
 
   // Only a free cell is handed out, and only once.
   claim every address in @free { address < @cells.size and @cells[address] is :free }
@@ -66,6 +76,10 @@ spec fn is_in(cells: [Cell], value: Value) -> Bool {
 
 pub spec fn Heap.is_running(self, address: Address) -> Bool {
   address < @cells.size and @cells[address] is :running
+}
+
+pub spec fn Heap.remembered(self, address: Address) -> Value? {
+  if address < @cells.size and @cells[address] is :done(value) { value } else { none }
 }
 
 // The values that a cell keeps alive.

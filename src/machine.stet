@@ -64,6 +64,14 @@ type Machine {
 pub fn run(program: Program, function: FunctionId, inputs: [Int], options: Options) -> Run {
   require inputs.size == program.functions[function].parameters.size
 
+  // A run has one heap, and only starts a delay's frame when that has just handed out its work.
+  claim Heap.new.calls.size <= 1
+  claim before Machine.push_frame(_, _, delay) {
+    if delay is some(address) {
+      last Heap.force(_, forced) returned :postponed(_) and forced == address
+    }
+  }
+
   var machine = Machine { code: code.compile(program), options }
   for input in inputs { machine.stack.push(:constant(:number(input))) }
   machine.push_frame(inputs.size, none)
@@ -228,6 +236,11 @@ fn Machine.push_frame(edit self, size: Size, delay: Address?) {
 }
 
 fn Machine.leave(edit self) {
+  // When a delay's code ends, the delay remembers the value that its forcer gets.
+  claim if (old @callers).last() is some(caller) and caller.delay is some(address) {
+    @heap.remembered(address) == (old @stack).last() and @stack.last() == (old @stack).last()
+  }
+
   value = @pop()
   caller = @callers.pop() else panic("code only runs in a frame")
   if caller.delay is some(address) { @heap.finish(address, value) }
@@ -248,6 +261,11 @@ fn Machine.delay(edit self, captured: Size, end: Size) {
 // which is why a constant can be passed where a delay might be.
 fn Machine.force(edit self, value: Value) {
   proved require @heap.holds(value)
+
+  // A delay that has been computed gives its value, and nothing is run.
+  claim if value is :delay(address) and (old @heap).remembered(address) is some(computed) {
+    @stack == old @stack + [computed] and @position == old @position and @callers == old @callers
+  }
 
   :delay(address) = value else return @stack.push(value)
   match @heap.force(address) {
