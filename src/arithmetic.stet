@@ -8,6 +8,22 @@ pub table Problem  | message: Str {
 
 // Division rounds down, so a remainder has the divisor's sign.
 pub fn apply(operator: Operator, left: Int, right: Int) -> Constant {
+  claim never panics
+
+  // The answer is exact, and it's refused only if there's none or it doesn't fit.
+  spec is_undefined = operator is :divide | :remainder and right == 0
+  claim if is_undefined {
+    fails Problem.division_by_zero
+  } else if exact(operator, left, right) is :number(number)
+      and not Int.min_value() <= number <= Int.max_value() {
+    fails Problem.overflow
+  } else {
+    succeeds and match exact(operator, left, right) {
+      :number(number) => result is :number(same) and same == number
+      :truth(truth) => result == :truth(truth)
+    }
+  }
+
   if operator is :divide | :remainder and right == 0 { fail Problem.division_by_zero }
   match operator {
     :equal => :truth(left == right)
@@ -25,6 +41,33 @@ pub fn apply(operator: Operator, left: Int, right: Int) -> Constant {
 }
 
 fn fitted(number: Int?) -> Constant { :number(number else fail Problem.overflow) }
+
+spec type Exact = number(Int) | truth(Bool)
+
+// The answer when numbers have no limit.
+spec fn exact(operator: Operator, a: Int, b: Int) -> Exact {
+  match operator {
+    :equal => :truth(a == b)
+    :unequal => :truth(a != b)
+    :less => :truth(a < b)
+    :at_most => :truth(a <= b)
+    :greater => :truth(a > b)
+    :at_least => :truth(a >= b)
+    :add => :number(a + b)
+    :subtract => :number(a - b)
+    :multiply => :number(a * b)
+    :divide => :number(rounded_down(a, b))
+    :remainder => :number(a - b * rounded_down(a, b))
+  }
+}
+
+spec fn rounded_down(a: Int, b: Int) -> Int {
+  claim if b > 0 { b * result <= a < b * (result + 1) }
+  claim if b < 0 { b * result >= a > b * (result + 1) }
+
+  if b == 0 { return 0 }
+  if a % b != 0 and (a < 0) != (b < 0) { a / b - 1 } else { a / b }
+}
 
 expect apply(:divide, -7, 2) == :number(-4)
 expect apply(:divide, 7, -1) == :number(-7)
