@@ -46,6 +46,7 @@ test "each mistake is named where it is" {
   expect mistake("fun f(x) = f(1, 2)") == "f(1,: `f` takes 1 argument, but is given 2"
   expect mistake("fun f() = 1 < 2 < 3") == "< 3: comparisons don't chain, so join them with `and`"
   expect mistake("fun f() = 9223372036854775808") == "9223: this number doesn't fit in 64 bits"
+  expect mistake("fun f() = error(1)") == "1): expected a message in quotes, but found `1`"
   expect mistake("fun f() = [1 2]") == "2]: expected `,` or `]`, but found `2`"
   expect mistake("fun f() = 1 +") == ": expected an expression, but found the end of the file"
   expect mistake("fun f(x) = case x of [] -> 1") == ": expected `|`, but found the end of the file"

@@ -1,9 +1,11 @@
+import random
 import ./eager_model { Ending }
 import ./model
 import ./parser
 import ./printer
 import ./samples
 import ./solver
+import ./tokens
 
 const helpers = "fun first(a, b) = a  fun g(x) = x"
 
@@ -41,10 +43,9 @@ fn run_printed(analysis: Analysis, input: Int) -> Ending {
   eager_model.checked_ending(reread, input)
 }
 
-// Checks every rule on one random program. Returns the delays that the analysis saved, or none if
+// Checks every rule on one program. Returns the delays that the analysis saved, or none if
 // the program has no value.
-fn compare_with_model(seed: u64, input: Int) -> Int? {
-  program = samples.program(seed)
+fn compare_with_model(program: Program, input: Int) -> Int? {
   analysis = solver.analyze(program)
   plain_ending = run_printed(Analysis.skipped(program), input)
   analyzed_ending = run_printed(analysis, input)
@@ -79,11 +80,36 @@ fn compare_with_model(seed: u64, input: Int) -> Int? {
 }
 
 test "translations agree with a lazy interpreter" (seed: u64, input: u8) {
-  _ = compare_with_model(seed, input % 6)
+  _ = compare_with_model(samples.program(seed), input % 6)
 }
 
 test "many of the random programs return a value, and are helped by the analysis" {
-  savings = List.filled_by(2_000, seed => compare_with_model(u64(seed), 3))
+  savings = List.filled_by(2_000, seed => compare_with_model(samples.program(u64(seed)), 3))
   expect savings.count(saved => saved is not none) > 1_000
   expect savings.count(saved => saved is some(count) and count > 0) > 500
+}
+
+// Returns a random program's text, with one token left out or replaced by another of them.
+fn mistyped(seed: u64) -> Text {
+  var words = tokens.split(printer.program_text(samples.program(seed))).map(token => token.text)
+  var rng = random.new(seed)
+  words[rng.below(words.size)] = if rng.below(5) == 0 { "" } else { words[rng.below(words.size)] }
+  words.join(" ")
+}
+
+test "a mistyped program is refused, or else it keeps every rule" {
+  var accepted = 0
+  for seed in 0..4_000 {
+    source = mistyped(u64(seed))
+    program = parser.parse(source, :lazy) catch e {
+      expect e.offset <= source.size and not e.message.is_empty()
+      continue
+    }
+
+    if program.functions[0].parameters.size != 1 { continue }
+    _ = compare_with_model(program, 3)
+    accepted += 1
+  }
+
+  expect 300 < accepted < 2_000
 }
