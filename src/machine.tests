@@ -27,6 +27,7 @@ test "an eager program postpones only what it delays" {
 
 test "a wrong value is an error" {
   expect outcome("if 1 then 2 else 3") == "in `f`: expected true or false, but found 1"
+  expect outcome("1 + true") == "in `f`: expected a number for `+`, but found true"
   expect outcome("case [1] of (a, b) -> a") == "in `f`: expected a pair, but found a list"
   expect outcome("case (1, 2) of [] -> 0 | a :: b -> a")
     == "in `f`: expected a list, but found a pair"
@@ -55,6 +56,14 @@ test "a long chain of delays can be forced" {
     fun count(n, total) = if n == 0 then force(total) else count(n - 1, delay(force(total) + 1))
     """)
   expect result.value == "100000" and result.counts.most_unforced == 100_000
+}
+
+test "a long loop uses the same cells again" {
+  source = "fun f(n) = let pair = (n, delay(n)) in if n == 0 then pair else f(n - 1)"
+  var machine = Machine { code: code.compile(parser.parse(source, :eager)), options: Options {} }
+  machine.stack.push(:constant(:number(100_000)))
+  machine.push_frame(1, none)
+  expect machine.execute() is :joined(:pair, address) and address < 20_000
 }
 
 test "a run stops at its limit on calls" {
