@@ -216,16 +216,7 @@ pub fn Heap.collect(edit self, take roots: List<Value>) {
   is_reached = reached(@cells, roots)
   @free.clear()
   for address in 0..@cells.size {
-    invariant @cells.size == (old @cells).size
-    invariant every at in 0..@cells.size {
-      @cells[at] == if at < address and not is_reached[at] { :free } else { (old @cells)[at] }
-    }
-
     invariant every at in @free { at < address and not is_reached[at] }
-    invariant every at in 0..address { is_reached[at] or @free.has(at) }
-    invariant every i in 0..@free.size {
-      every j in 0..i { @free[j] < @free[i] }
-    }
 
     if is_reached[address] { continue }
     @cells[address] = :free
@@ -244,7 +235,6 @@ fn reached(cells: [Cell], take pending: List<Value>) -> List<Bool> {
     closed_has_reachable(cells, roots, result, address)
   }
 
-  proof roots_are_reachable(cells, roots)
   var is_reached = List.filled(cells.size, false)
   while pending.pop() is some(value) {
     invariant is_closed(cells, roots, is_reached, pending)

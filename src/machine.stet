@@ -188,7 +188,6 @@ fn Machine.make_room(edit self) {
 
   var roots = copy @stack
   for at, caller in @callers {
-    invariant @stack.is_prefix_of(roots)
     invariant every done in @callers[..at] {
       if done.delay is some(address) { roots.has(:delay(address)) }
     }
@@ -196,9 +195,7 @@ fn Machine.make_room(edit self) {
     if caller.delay is some(address) { roots.push(:delay(address)) }
   }
 
-  spec earlier = roots
   for at, piece in @unprinted {
-    invariant earlier.is_prefix_of(roots)
     invariant every done in @unprinted[..at] {
       if done is :value(value) | :rest_of_list(value) { roots.has(value) }
     }

@@ -102,24 +102,7 @@ proof fn still_agrees(runs: Runs, limit: Int, value: Eager, lazy_value: Lazy) {
 
   if value is :joined(_, x, y) and lazy_value is :joined(_, a, b) {
     still_stands_for(runs, limit, x, a)
-    still_stands_for(runs, limit, y, b)
-  }
-}
-
-proof fn scopes_still_match(
-  runs: Runs,
-  limit: Int,
-  values: [Eager],
-  scope: [Closure],
-  ready: [Bool],
-) {
-  require runs.limit <= limit, scopes_match(runs, values, scope, ready)
-  claim scopes_match(runs.until(limit), values, scope, ready)
-
-  prove every slot in 0..scope.size {
-    stands_for(runs.until(limit), values[slot], scope[slot])
-  } by {
-    still_stands_for(runs, limit, values[slot], scope[slot])
+    still_stands_for(runs, limit, y, b)  // The second part goes as the first does.
   }
 }
 
@@ -167,7 +150,6 @@ proof fn value_is_lazy(
       is_needed = analysis.finds_variable_needed(body, ready.size)
       midway = runs.limit + effort(output, a, values, fuel)
       passed_is_lazy(runs, midway, a, value, is_needed, values, scope, ready, fuel)
-      scopes_still_match(runs, midway, values, scope, ready)
       value_is_lazy(
         runs.until(midway),
         limit,
@@ -180,7 +162,6 @@ proof fn value_is_lazy(
       )
     }
     (:join(_, a, b), :join(_, first, second)) => {
-      scopes_still_match(runs, limit, values, scope, ready)
       postponing_matches(runs.until(limit), a, first, values, scope, ready, fuel)
       postponing_matches(runs.until(limit), b, second, values, scope, ready, fuel)
     }
@@ -191,7 +172,6 @@ proof fn value_is_lazy(
       more_fuel(program, whole, scope, midway, limit)
       if lazy(program, whole, scope, midway) is :joined(_, first, second)
           and eager(output, a, values, fuel) is :joined(_, x, y) {
-        scopes_still_match(runs, midway, values, scope, ready)
         value_is_lazy(
           runs.until(midway),
           limit,
@@ -328,7 +308,6 @@ proof fn passed_is_lazy(
     closure = postponed(expr, scope)
     more_fuel(runs.analysis.program, closure.expr, closure.scope, limit - 1, limit)
   } else {
-    scopes_still_match(runs, limit, values, scope, ready)
     postponing_matches(runs.until(limit), code, expr, values, scope, ready, fuel)
   }
 }

@@ -66,16 +66,6 @@ proof fn leads_in(cells: [Cell], root: Value, address: Int, steps: Steps) {
   claim if leads_within(cells, root, address, steps.count) { leads_to(cells, root, address) }
 }
 
-proof fn roots_are_reachable(cells: [Cell], roots: [Value]) {
-  claim every at in 0..cells.size {
-    if any root in roots { points_at(root, at) } { is_reachable(cells, roots, at) }
-  } by {
-    if roots.first_where(root => points_at(root, at)) is some(root) {
-      leads_in(cells, root, at, Steps { count: 0 })
-    }
-  }
-}
-
 proof fn contents_are_reachable(cells: [Cell], roots: [Value], holder: Int) {
   require 0 <= holder < cells.size, is_reachable(cells, roots, holder)
   claim every at in 0..cells.size {
