@@ -11,7 +11,8 @@
   return a value.
 
 ## Rules that must always hold
-1. A program that returns a value lazily returns the same value after translation.
+1. A program that returns a value lazily returns the same value after translation, and one that has no
+   value lazily has none after it.
 2. An argument is evaluated early only when the function can't return without it.
 3. A delayed value is computed at most once, however often it's used.
 4. The eager program that's printed is the one that was counted: it reads back unchanged, and runs.
@@ -28,7 +29,9 @@
 - Overflow, division by zero and a value of the wrong kind are errors when they're computed. There's
   no type check. Division rounds down, and only numbers can be compared.
 - A `let` can't refer to itself. A function with no arguments is computed again at each call.
-- `main`'s value is computed in full before any of it is printed.
+- `main`'s value is computed in full before any of it is printed. That forces each delay in it, or
+  the value itself if that's a delay. It's an error if a delay there holds another, or if a list there
+  doesn't end in `[]`.
 - `report` runs the translation without the analysis first, so the error that it gives is the lazy
   program's own. If that run fails, or there's no `main`, it counts only the delays that are written.
 - "Most unforced at once" includes delays that are never forced.

@@ -66,19 +66,44 @@ their parts.
 An expression may nest 2,000 levels deep, and each item of a list in brackets is a level.
 
 ## What's proved
-src/meaning.stet says what lazy and eager programs mean. By that meaning:
-- If a lazy program returns a value, its translation returns the same value, with the analysis or
-  without it.
+src/meaning.stet says what lazy and eager programs mean. By that meaning, with the analysis or
+without it:
+- If a lazy program returns a value, its translation returns the same value. If it fails or never
+  ends, its translation has no value either.
 - An argument or a `let` is evaluated early only if the analysis finds it needed, and the function or
-  the `let` can't return without what's found needed. The search for those needs isn't proved: its
-  answer goes through a proved check on every run.
+  the `let` can't return without what's found needed.
+- The program that `compile` and `report` translate is the one that the parser gave them, and the
+  translation that `report` runs for its counts "with analysis" is the one that it gives the printer.
 
-Separately, the heap hands out each delay's work at most once, and forcing a finished delay gives
-the value that it holds.
+An operator gives the exact answer. It fails only on division by zero, or if that answer doesn't fit.
+
+Throughout a run of the machine:
+- The heap hands out each delay's work at most once, and the machine starts a delay only then. When
+  that work ends, the delay remembers its value, and forcing it again gives that and runs nothing.
+- A garbage collection leaves unchanged all that the machine can still reach, and frees the cells
+  that its roots don't lead to. No value in the machine points at a freed cell, and nothing new is
+  put in a cell that's in use.
+
+These proofs start at the parser's tree and stop at the translation's. They don't say that the
+machine computes what that tree means, or that its instructions never jump into a delay's code or
+repeat any. Apart from the arithmetic's, they don't rule out a crash.
+
+## What's checked on every run
+The search for what's needed isn't proved, so its answer goes through a proved check. `report` also
+checks that both translations give the same value.
 
 ## What's only tested
-The parser, the printer, the arithmetic, the counts, and the machine that runs eager programs, with
-its garbage collector. Thousands of random programs are translated, printed, read back and run. They
-have to give the same value as a plain lazy interpreter with exactly as many calls, so nothing is
-computed twice, and to create no more delays with the analysis than without. The analysis has to find
-as much as an exhaustive search. `report` also checks on every run that both translations agree.
+The parser, the printer, the counts, the report's text, and that the machine follows the meaning.
+Most of this is tested on thousands of random programs, with names that hide each other, nested pairs
+and lists, and planted mistakes.
+- Each is translated, printed, read back unchanged and run. It has to give the same value as a plain
+  lazy interpreter, with exactly as many calls, operators, `if`s and `case`s, so none of those is done
+  twice. If it has no value, it has to fail too, and without the analysis, for the same reason.
+- Every count has to equal a plain eager interpreter's, for the translations and for random eager
+  programs. The analysis may only save delays, and only those that would have been computed.
+- The meaning that the proofs use has to give what the machine prints, and no value where that fails.
+  They differ in one way: `1 :: 2` is a value in the meaning, but the machine refuses to print it.
+- The analysis has to find as much as an exhaustive search.
+
+Other tests cover mistyped programs, the deepest and widest ones, and that a long loop's garbage is
+collected.
