@@ -49,7 +49,7 @@ fn main() -> u8 {
 fn perform(command: Command) {
   // What's translated is the program that was read, so `translate`'s claims are about that one.
   claim before translate(analysis) {
-    last load(_, :lazy) returned program and analysis.program == program
+    last parser.parse(_, :lazy) returned program and analysis.program == program
   }
 
   claim before printer.program_text(eager) { translate returned eager }
