@@ -285,3 +285,15 @@ test "a delay gives its work once, and then its value" {
   _ = heap.delay(work)
   expect (heap.delays_created, heap.delays_started, heap.most_unforced) == (3, 1, 2)
 }
+
+test "the heap stops growing when only garbage is made, though there are roots" {
+  var heap = Heap(), sizes = List<Size>()
+  nothing = Value.constant(:empty)
+  for _ in 0..10 {
+    while not heap.is_collection_due() { _ = heap.join(:pair, nothing, nothing) }
+    heap.collect(List.filled(1_000, nothing))
+    sizes.push(heap.cells.size)
+  }
+
+  expect sizes[9] == sizes[1]
+}
