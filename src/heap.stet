@@ -125,10 +125,18 @@ spec fn Heap.adds_to(self, earlier: Heap) -> Bool {
     and every address, cell in earlier.cells { cell is :free or @cells[address] == cell }
 }
 
+spec fn Heap.in_use(self) -> Int { @cells.size - @free.size }
+
+// How many cells there will be when the next collection is due.
+spec fn Heap.size_when_due(self) -> Int { max(@cells.size, @in_use() + @allowance) }
+
 pub fn Heap.new() -> Heap { Heap {} }
 
 // Returns the address of a free cell, for the caller to fill.
 fn Heap.allocate(edit self) -> Address {
+  claim @allowance == old @allowance - 1
+  claim if old @allowance > 0 { @size_when_due() == (old self).size_when_due() }
+
   @allowance -= 1
   if @free.pop() is some(address) { return address }
   @cells.push(:free)
@@ -211,6 +219,9 @@ pub fn Heap.collect(edit self, take roots: List<Value>) {
   claim every address in 0..@cells.size {
     @free.has(address) or any root in old roots { leads_to(old @cells, root, address) }
   }
+
+  // And until the next collection, the heap only grows to a size in proportion to what's in use.
+  claim @size_when_due() <= max(old @cells.size, min_allowance + 2 * @in_use() + (old roots).size)
 
   root_count = roots.size
   is_reached = reached(@cells, roots)
