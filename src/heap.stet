@@ -234,7 +234,7 @@ pub fn Heap.collect(edit self, take roots: List<Value>) {
     @free.push(address)
   }
 
-  @allowance = max(min_allowance, root_count + max(@free.size, @cells.size - @free.size))
+  @allowance = max(min_allowance, max(@free.size, root_count + @cells.size - @free.size))
 }
 
 fn reached(cells: [Cell], take pending: List<Value>) -> List<Bool> {
