@@ -66,6 +66,28 @@ test "a long loop uses the same cells again" {
   expect machine.execute() is :joined(:pair, address) and address < 20_000
 }
 
+// Makes 100,000 pairs that nothing keeps, and returns how many collections that took.
+fn collections_for_garbage(take machine: Machine) -> Int {
+  var count = 0
+  for _ in 0..100_000 {
+    if machine.heap.is_collection_due() { count += 1 }
+    machine.stack.extend([:constant(:empty), :constant(:empty)])
+    machine.join(:pair)
+    _ = machine.pop()
+  }
+
+  count
+}
+
+test "collections are rare while each has a long way to search for its roots" {
+  idle = Machine { code: Code {}, options: Options {} }
+  printing = Machine { ..idle, unprinted: List.filled(100_000, :text(")")) }
+  expect collections_for_garbage(printing) == 1
+
+  waiting = Caller { position: 0, base: 0, delay: none }
+  expect collections_for_garbage(Machine { ..idle, callers: List.filled(100_000, waiting) }) == 1
+}
+
 test "a run stops at its limit on calls" {
   program = parser.parse("fun f(n) = if n == 0 then 0 else f(n - 1)", :eager)
   expect run(program, 0, [3], Options { max_calls: 3 }).value == "0"
