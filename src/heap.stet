@@ -130,6 +130,12 @@ spec fn Heap.in_use(self) -> Int { @cells.size - @free.size }
 // How many cells there will be when the next collection is due.
 spec fn Heap.size_when_due(self) -> Int { max(@cells.size, @in_use() + @allowance) }
 
+// Says that the next collection is at least one allocation away for each cell in use, for each that
+// was freed, and for each place that was searched for roots.
+pub spec fn Heap.waits_in_proportion(self, searched: Int) -> Bool {
+  @allowance >= @in_use() + searched and @allowance >= @free.size
+}
+
 pub fn Heap.new() -> Heap { Heap {} }
 
 // Returns the address of a free cell, for the caller to fill.

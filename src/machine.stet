@@ -177,12 +177,17 @@ fn Machine.join(edit self, shape: Shape) {
   @stack.push(@heap.join(shape, first, second))
 }
 
+spec fn Machine.size(self) -> Int { @stack.size + @callers.size + @unprinted.size }
+
 // This has to come before an instruction pops its operands, or they would be collected.
 fn Machine.make_room(edit self) {
   claim every value in @stack { @heap.keeps(old @heap, value) }
   claim every piece in @unprinted {
     if piece is :value(value) | :rest_of_list(value) { @heap.keeps(old @heap, value) }
   }
+
+  // Collecting takes a fixed share of the time, however much the machine holds.
+  claim if (old @heap).is_collection_due() { @heap.waits_in_proportion(@size()) }
 
   if not @heap.is_collection_due() and not @options.collects_always { return }
 
