@@ -136,6 +136,12 @@ pub spec fn Heap.waits_in_proportion(self, searched: Int) -> Bool {
   @allowance >= @in_use() + searched and @allowance >= @free.size
 }
 
+// Says that until then, the heap can only grow to twice what's in use, with a cell for each of
+// those places and a few to spare.
+pub spec fn Heap.grows_in_proportion(self, earlier: Heap, searched: Int) -> Bool {
+  @size_when_due() <= max(earlier.cells.size, 2 * @in_use() + searched + min_allowance)
+}
+
 pub fn Heap.new() -> Heap { Heap {} }
 
 // Returns the address of a free cell, for the caller to fill.
@@ -210,8 +216,8 @@ pub fn Heap.finish(edit self, address: Address, value: Value) {
 pub fn Heap.is_collection_due(self) -> Bool { @allowance <= 0 }
 
 // Frees every cell that the roots don't lead to. The wait for the next collection grows with the
-// work that this one took, so that collecting takes a fixed share of the time.
-pub fn Heap.collect(edit self, take roots: List<Value>) {
+// work that this one took, which includes the places that the caller searched for those roots.
+pub fn Heap.collect(edit self, take roots: List<Value>, searched: Size) {
   claim every root in old roots { @keeps(old self, root) }
   claim every root in old roots {
     if (old self).holds(root) { @holds(root) }
@@ -226,10 +232,8 @@ pub fn Heap.collect(edit self, take roots: List<Value>) {
     @free.has(address) or any root in old roots { leads_to(old @cells, root, address) }
   }
 
-  // And until the next collection, the heap only grows to a size in proportion to what's in use.
-  claim @size_when_due() <= max(old @cells.size, min_allowance + 2 * @in_use() + (old roots).size)
+  claim @waits_in_proportion(searched) and @grows_in_proportion(old self, searched)
 
-  root_count = roots.size
   is_reached = reached(@cells, roots)
   @free.clear()
   for address in 0..@cells.size {
@@ -240,7 +244,7 @@ pub fn Heap.collect(edit self, take roots: List<Value>) {
     @free.push(address)
   }
 
-  @allowance = max(min_allowance, max(@free.size, root_count + @cells.size - @free.size))
+  @allowance = max(min_allowance, max(@free.size, searched + @cells.size - @free.size))
 }
 
 fn reached(cells: [Cell], take pending: List<Value>) -> List<Bool> {
@@ -285,7 +289,7 @@ test "a collection keeps what the roots lead to, and the rest is used again" {
   _ = heap.join(:pair, nothing, nothing)
   kept = heap.join(:cell, :constant(:number(1)), nothing)
   root = heap.delay(Work { entry: 0, captured: [kept] })
-  heap.collect([root])
+  heap.collect([root], 1)
   expect heap.parts(1) == (:constant(:number(1)), nothing)
   expect heap.join(:pair, root, root) == :joined(:pair, 0)
 }
@@ -308,7 +312,7 @@ test "the heap stops growing when only garbage is made, though there are roots" 
   nothing = Value.constant(:empty)
   for _ in 0..10 {
     while not heap.is_collection_due() { _ = heap.join(:pair, nothing, nothing) }
-    heap.collect(List.filled(1_000, nothing))
+    heap.collect(List.filled(1_000, nothing), 1_000)
     sizes.push(heap.cells.size)
   }
 

@@ -186,8 +186,10 @@ fn Machine.make_room(edit self) {
     if piece is :value(value) | :rest_of_list(value) { @heap.keeps(old @heap, value) }
   }
 
-  // Collecting takes a fixed share of the time, however much the machine holds.
-  claim if (old @heap).is_collection_due() { @heap.waits_in_proportion(@size()) }
+  // However much the machine holds, collecting takes a fixed share of the time and of the memory.
+  claim if (old @heap).is_collection_due() {
+    @heap.waits_in_proportion(@size()) and @heap.grows_in_proportion(old @heap, @size())
+  }
 
   if not @heap.is_collection_due() and not @options.collects_always { return }
 
@@ -208,7 +210,7 @@ fn Machine.make_room(edit self) {
     if piece is :value(value) | :rest_of_list(value) { roots.push(value) }
   }
 
-  @heap.collect(roots)
+  @heap.collect(roots, @stack.size + @callers.size + @unprinted.size)
 }
 
 fn Machine.push_parts(edit self, address: Address) {
