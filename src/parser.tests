@@ -59,3 +59,8 @@ test "a tree that's too deep is refused, however it's written" {
   expect mistake("fun f() = [1{", 1".repeat(100_000)}]") == refusal
   expect mistake("fun f() = {"(".repeat(100_000)}") == refusal
 }
+
+test "an eager program may be twice as deep, with parentheses at every level" {
+  source = "fun f() = {"1 + (".repeat(3_999)}1{")".repeat(3_999)}"
+  expect parse(source, :eager).functions.size == 1
+}
