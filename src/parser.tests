@@ -64,3 +64,48 @@ test "an eager program may be twice as deep, with parentheses at every level" {
   source = "fun f() = {"1 + (".repeat(3_999)}1{")".repeat(3_999)}"
   expect parse(source, :eager).functions.size == 1
 }
+
+// Each place where one expression can be inside another, marked by `@`.
+const places: List<Text> = [
+  "@ + a",
+  "a + @",
+  "a < @",
+  "-@",
+  "@ or a",
+  "a or @",
+  "@ and a",
+  "a and @",
+  "not @",
+  "@ :: a",
+  "a :: @",
+  "[@]",
+  "(@, a)",
+  "(a, @)",
+  "f(@)",
+  "if @ then a else a",
+  "if a then @ else a",
+  "if a then a else @",
+  "let b = @ in a",
+  "let b = a in @",
+  "case @ of (b, c) -> a",
+  "case a of (b, c) -> @",
+  "case @ of [] -> a | b :: c -> a",
+  "case a of [] -> @ | b :: c -> a",
+  "case a of [] -> a | b :: c -> @",
+]
+
+fn nested(place: Str, depth: Int) -> Text {
+  (before, after) = place.cut('@')
+  opening = "{before}(".repeat(depth - 1)
+  closing = "){after else panic("a place is marked")}".repeat(depth - 1)
+  "fun f(a) = {opening}a{closing}"
+}
+
+test "every kind of expression may nest as deeply as its language allows, and no deeper" {
+  (dialect, limit) = each((Dialect.lazy, 2_000), (Dialect.eager, 4_000))
+  eager_places: List<Text> = if dialect is :eager { ["delay(@)", "force(@)"] } else { [] }
+  for place in places + eager_places {
+    expect parse(nested(place, limit), dialect).functions.size == 1
+    expect parse(nested(place, limit + 1), dialect) fails SyntaxError { offset: 4, .. }
+  }
+}
