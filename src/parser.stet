@@ -74,8 +74,8 @@ fn is_deeper_than(expr: Expr, limit: Int) -> Bool {
 
 // Reads an expression, and stops at any operator that's looser than `loosest`.
 fn Parser.expression(edit self, loosest: Level) -> Expr {
-  // A level of a lazy program is printed with at most a `delay` and a pair of parentheses.
-  if @nesting == 3 * max_lazy_depth { fail TooDeep {} }
+  // Parentheses nest these calls but not the tree, so there's room for two pairs at each level.
+  if @nesting == 3 * max_tree_depth(@dialect) { fail TooDeep {} }
   @nesting += 1
   expr = @operators(loosest)
   @nesting -= 1

@@ -34,6 +34,17 @@ expect_deepest 'if false then 0 else ' 7 '' 1999 7
 expect_deepest 'case (1, 2) of (a, b) -> ' b '' 1998 2
 expect_deepest 'id(1) :: ' '[]' '' 1998 "[$(repeat '1, ' 1997)1]"
 
+# An eager program may be twice as deep, and the parser's own limit comes before the stack's.
+echo "fun main() = $(repeat '1 + (' 3999)1$(repeat ')' 3999)" > in.eager
+[ "$("$PROGRAM" run in.eager)" = 4000 ]
+for opening in '(' '[' 'id(' 'delay(' 'let x = 1 in ' 'case [] of a :: b -> b | [] -> '; do
+  echo "fun id(x) = x fun main() = $(repeat "$opening" 20000)" > in.eager
+  code=0
+  "$PROGRAM" run in.eager > out 2> err || code=$?
+  [ $code = 1 ]
+  grep -qF 'more than 4,000 levels deep' err
+done
+
 # A million additions wait in one chain, and the result is a list inside 100,000 others.
 echo 'fun main() = count(1000000, 0)
 fun count(n, total) = if n == 0 then total else count(n - 1, total + 1)' > in.lazy
