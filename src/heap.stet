@@ -78,6 +78,10 @@ pub spec fn Heap.is_running(self, address: Address) -> Bool {
   address < @cells.size and @cells[address] is :running
 }
 
+pub spec fn Heap.waiting_work(self, address: Address) -> Work? {
+  if address < @cells.size and @cells[address] is :waiting(_, work) { work } else { none }
+}
+
 pub spec fn Heap.remembered(self, address: Address) -> Value? {
   if address < @cells.size and @cells[address] is :done(value) { value } else { none }
 }

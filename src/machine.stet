@@ -116,6 +116,14 @@ fn Machine.execute(edit self) -> Value {
 }
 
 inline fn Machine.step(edit self, instruction: Instruction) {
+  // A delay's frame stays until the delay has remembered the value that its code ended with.
+  claim every at, caller in old @callers {
+    if caller.delay is some(address) {
+      (at < @callers.size and @callers[at] == caller)
+        or (@heap.remembered(address) is some(value) and (old @stack).last() == value)
+    }
+  }
+
   match instruction {
     :push(constant) => @stack.push(:constant(constant))
     :load(offset) => @stack.push(@stack[@base + offset])
@@ -269,6 +277,14 @@ fn Machine.force(edit self, value: Value) {
   // A delay that has been computed gives its value, and nothing is run.
   claim if value is :delay(address) and (old @heap).remembered(address) is some(computed) {
     @stack == old @stack + [computed] and @position == old @position and @callers == old @callers
+  }
+
+  // One that's waiting starts its own code and variables, in a frame that will have it remember.
+  claim if value is :delay(address) and (old @heap).waiting_work(address) is some(work) {
+    @callers == old @callers + [Caller { position: old @position, base: old @base, delay: address }]
+      and @stack == old @stack + work.captured
+      and @base == (old @stack).size
+      and @position == work.entry
   }
 
   :delay(address) = value else return @stack.push(value)
