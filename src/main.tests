@@ -94,6 +94,18 @@ test "report gives the error that the lazy program has" with scenarios {
   })
 }
 
+test "report runs `main` wherever it stands, and stops at its limit on calls" with scenarios {
+  source = "fun count(n) = if n == 0 then 7 else count(n - 1)  fun main(n) = count(n) + 1"
+  with_tool(() => {
+    expect run_command("report - 2 --max-calls 3", input: source).stdout.contains("Value\n  8\n")
+
+    stopped = run_command("report - 3 --max-calls 3", input: source)
+    expect stopped.exit_code == 1
+    expect stopped.stderr == "needful: in `count`: stopped after 3 calls\n"
+    expect stopped.stdout.ends_with("written in the program                 1              0\n")
+  })
+}
+
 test "what compile prints can be run" with scenarios {
   with_tool(() => {
     analyzed = run_command("compile -", input: sum).stdout
