@@ -94,7 +94,11 @@ fn print_report(program: Program, numbers: [Int], limits: Limits) {
     fail failure
   }
 
-  analyzed = run(eager.analyzed, function, numbers, limits)
+  // This one makes no more calls, so it's within the same limit.
+  analyzed = run(eager.analyzed, function, numbers, limits) catch _ {
+    panic("the analysis lost the program's value")
+  }
+
   if analyzed.value != plain.value { panic("the analysis changed the program's value") }
   print(report.section("Value", analyzed.value))
   print(report.delays_table(eager, Both { plain: plain.counts, analyzed: analyzed.counts }))
