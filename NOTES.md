@@ -9,6 +9,15 @@
 - **Does `error(…)` count as returning?** No. So a program that has no value when it's run lazily may
   fail with another error after translation, or never end. The spec only speaks of programs that
   return a value.
+- **Is `1 :: 2` a value?** A program may build it and take it apart, but it's an error in `main`'s
+  value, since it's neither a list nor a pair. It could be printed as `1 :: 2` instead, which is what
+  the proofs' meaning allows.
+- **Should a run forget a variable after its last use?** It doesn't: a variable keeps its value until
+  its scope ends, or its function makes a tail call. So `let xs = upto(1, n) in sum(xs, 0) + 1` holds
+  the whole list, though `sum(upto(1, n), 0) + 1` doesn't. No value or count depends on this.
+- **How large may a program be?** Only its depth is limited. At worst, the analysis takes time that
+  grows with the cube of a function's parameters, or the square of the functions that one calls. That's
+  seconds at 1,000 parameters or 10,000 functions. It could give up there, and keep the delays.
 
 ## Rules that must always hold
 1. A program that returns a value lazily returns the same value after translation, and one that has no
@@ -35,4 +44,7 @@
 - `report` runs the translation without the analysis first, so the error that it gives is the lazy
   program's own. If that run fails, or there's no `main`, it counts only the delays that are written.
 - "Most unforced at once" includes delays that are never forced.
-- An eager program may nest 4,000 levels deep, so every translation can be read back.
+- An eager program may nest 4,000 levels deep, so every translation can be read back. In either
+  language, more than two pairs of parentheses at each level can reach the limit sooner.
+- `--max-calls` limits only calls. A value whose parts are shared is printed in full, however large.
+- A comment ends at a line feed, and not at a carriage return by itself.

@@ -57,6 +57,9 @@ other, but can't be passed as values. `#` starts a comment, and `_` is a name th
 | lists | `[]`, `[a, b]`, `x :: rest`, `case xs of [] -> a \| x :: rest -> b` |
 | failing | `error("why")` |
 
+From loosest to tightest, the operators are `or`, `and`, `not`, the comparisons, `::`, `+ -`, `* / %`
+and `-x`. Comparisons don't chain.
+
 In a lazy program, an argument, a `let` and each part of a pair or a list are computed when they're
 first used. An eager program computes them at once, and has two more forms. `delay(e)` postpones `e`.
 `force(d)` computes a delay the first time and remembers its value, and returns any other value as it
@@ -78,11 +81,15 @@ without it:
 An operator gives the exact answer. It fails only on division by zero, or if that answer doesn't fit.
 
 Throughout a run of the machine:
-- The heap hands out each delay's work at most once, and the machine starts a delay only then. When
-  that work ends, the delay remembers its value, and forcing it again gives that and runs nothing.
+- The heap hands out each delay's work at most once, and the machine starts a delay only then, with
+  its own code and variables. That work can't end without the delay remembering its value, and
+  forcing it again gives that and runs nothing.
 - A garbage collection leaves unchanged all that the machine can still reach, and frees the cells
   that its roots don't lead to. No value in the machine points at a freed cell, and nothing new is
   put in a cell that's in use.
+- The next collection isn't due until there has been an allocation for each thing that this one
+  looked at. Until then the heap can only grow to twice what's in use, plus a cell for each entry in
+  the machine's stacks and 10,000 more. That the machine collects when it's due is only tested.
 
 These proofs start at the parser's tree and stop at the translation's. They don't say that the
 machine computes what that tree means, or that its instructions never jump into a delay's code or
@@ -90,7 +97,7 @@ repeat any. Apart from the arithmetic's, they don't rule out a crash.
 
 ## What's checked on every run
 The search for what's needed isn't proved, so its answer goes through a proved check. `report` also
-checks that both translations give the same value.
+checks that if the translation without the analysis gives a value, the other gives the same one.
 
 ## What's only tested
 The parser, the printer, the counts, the report's text, and that the machine follows the meaning.
