@@ -134,6 +134,11 @@ spec fn Heap.in_use(self) -> Int { @cells.size - @free.size }
 // How many cells there will be when the next collection is due.
 spec fn Heap.size_when_due(self) -> Int { max(@cells.size, @in_use() + @allowance) }
 
+spec fn Heap.is_one_allocation_after(self, earlier: Heap) -> Bool {
+  @allowance == earlier.allowance - 1
+    and if earlier.allowance > 0 { @size_when_due() == earlier.size_when_due() }
+}
+
 // Says that the next collection is at least one allocation away for each cell in use, for each that
 // was freed, and for each place that was searched for roots.
 pub spec fn Heap.waits_in_proportion(self, searched: Int) -> Bool {
@@ -150,9 +155,6 @@ pub fn Heap.new() -> Heap { Heap {} }
 
 // Returns the address of a free cell, for the caller to fill.
 fn Heap.allocate(edit self) -> Address {
-  claim @allowance == old @allowance - 1
-  claim if old @allowance > 0 { @size_when_due() == (old self).size_when_due() }
-
   @allowance -= 1
   if @free.pop() is some(address) { return address }
   @cells.push(:free)
@@ -161,7 +163,7 @@ fn Heap.allocate(edit self) -> Address {
 
 pub fn Heap.join(edit self, shape: Shape, first: Value, second: Value) -> Value {
   proved require @holds(first), @holds(second)
-  claim @adds_to(old self)
+  claim @adds_to(old self) and @is_one_allocation_after(old self)
   claim result is :joined(same, at) and same == shape and @cells[at] == :parts(first, second)
 
   address = @allocate()
@@ -179,7 +181,7 @@ pub fn Heap.parts(self, address: Address) -> (Value, Value) {
 
 pub fn Heap.delay(edit self, take work: Work) -> Value {
   proved require every value in work.captured { @holds(value) }
-  claim @adds_to(old self)
+  claim @adds_to(old self) and @is_one_allocation_after(old self)
   claim result is :delay(at) and @cells[at] == :waiting(old @delays_created, old work)
 
   address = @allocate()
