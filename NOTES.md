@@ -1,23 +1,9 @@
 # Notes
 
 ## Open questions about the spec
-- **Which delays are counted?** "The delays created" could be those written in the eager program, or
-  those made as it runs. Both are printed. The run is of the function `main`.
-- **What does "without the analysis" delay?** Every argument and `let` that has something to
-  compute. A constant, a name, a pair or a list cell is already a value, so it's passed as it is in
-  both translations, and only its parts are delayed.
-- **Does `error(…)` count as returning?** No. So a program that has no value when it's run lazily may
-  fail with another error after translation, or never end. The spec only speaks of programs that
-  return a value.
-- **Is `1 :: 2` a value?** A program may build it and take it apart, but it's an error in `main`'s
-  value, since it's neither a list nor a pair. It could be printed as `1 :: 2` instead, which is what
-  the proofs' meaning allows.
 - **Should a run forget a variable after its last use?** It doesn't: a variable keeps its value until
   its scope ends, or its function makes a tail call. So `let xs = upto(1, n) in sum(xs, 0) + 1` holds
   the whole list, though `sum(upto(1, n), 0) + 1` doesn't. No value or count depends on this.
-- **How large may a program be?** Only its depth is limited. At worst, the analysis takes time that
-  grows with the cube of a function's parameters, or the square of the functions that one calls. That's
-  seconds at 1,000 parameters or 10,000 functions. It could give up there, and keep the delays.
 
 ## Rules that must always hold
 1. A program that returns a value lazily returns the same value after translation, and one that has no
@@ -29,6 +15,15 @@
 6. A mistake in a program gets a message and an exit code, and never a crash or a wrong number.
 
 ## Other rules
+- `report` counts both the delays that are written in the eager program and those that are made as its
+  function `main` runs.
+- "Without the analysis", every argument and `let` that has something to compute is delayed. A
+  constant, a name, a pair or a list cell is already a value, so it's passed as it is in both
+  translations, and only its parts are delayed.
+- `error(…)` isn't returning. So a program that has no value when it's run lazily may fail with another
+  error after translation, or never end.
+- A program may build `1 :: 2` and take it apart, but it's an error in `main`'s value.
+- Only a program's depth is limited. The analysis doesn't give up on a huge one, however long it takes.
 - A function needs a pair or a list if it needs its outermost shape. The parts stay delayed, even if
   the function goes on to use them all.
 - A function that never returns needs all of its arguments, and the report says that it never returns.
@@ -36,7 +31,8 @@
 - It does know that a function needs one of several arguments. It tries at most 1,024 such groups for
   each function, and keeps the delay where it would take more.
 - Overflow, division by zero and a value of the wrong kind are errors when they're computed. There's
-  no type check. Division rounds down, and only numbers can be compared.
+  no type check, and `and` and `or` give their right side as it is. Division rounds down, and only
+  numbers can be compared.
 - A `let` can't refer to itself. A function with no arguments is computed again at each call.
 - `main`'s value is computed in full before any of it is printed. That forces each delay in it, or
   the value itself if that's a delay. It's an error if a delay there holds another, or if a list there

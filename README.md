@@ -58,7 +58,8 @@ other, but can't be passed as values. `#` starts a comment, and `_` is a name th
 | failing | `error("why")` |
 
 From loosest to tightest, the operators are `or`, `and`, `not`, the comparisons, `::`, `+ -`, `* / %`
-and `-x`. Comparisons don't chain.
+and `-x`. Comparisons don't chain. `a and b` means `if a then b else false`, and `a or b` means
+`if a then true else b`, so `true and 5` is 5.
 
 In a lazy program, an argument, a `let` and each part of a pair or a list are computed when they're
 first used. An eager program computes them at once, and has two more forms. `delay(e)` postpones `e`.
@@ -66,7 +67,11 @@ first used. An eager program computes them at once, and has two more forms. `del
 is. Constants, names, pairs and list cells have nothing to compute, so the translation delays only
 their parts.
 
-An expression may nest 2,000 levels deep, and each item of a list in brackets is a level.
+An expression may nest 2,000 levels deep, and each item of a list in brackets is a level. A program
+may be of any width, and the analysis never gives up on it. At worst, its time grows with the cube of
+a function's parameters, and with the square of the functions that one calls. Programs that were built
+to be slow take about 2 seconds at 1,000 parameters and 20 at 2,000, or 2 seconds when one function
+calls 8,000 others and 7 when it calls 16,000.
 
 ## What's proved
 src/meaning.stet says what lazy and eager programs mean. By that meaning, with the analysis or

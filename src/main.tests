@@ -136,6 +136,15 @@ test "run prints the value of an eager program" with scenarios {
   })
 }
 
+test "`and` and `or` give their right side as it is, but `1 :: 2` isn't printed" with scenarios {
+  with_tool(() => {
+    expect run_command("run -", input: "fun main() = (true and 5, false or [1])")
+      == CommandResult { stdout: "(5, [1])\n" }
+    expect run_command("run -", input: "fun main() = 1 :: 2")
+      == failure(1, "expected a list after `::` in the result, but found 2")
+  })
+}
+
 test "a mistake in a program exits with 1" with scenarios {
   with_tool(() => {
     write_file("a.eager", "fun main() =\n  1 + x")
