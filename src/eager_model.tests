@@ -26,7 +26,9 @@ pub fn checked_ending(program: Program, input: Int) -> Ending {
     :failed(reason_in(error.message))
   }
 
-  expect ending == (Ending.returned(run(program, input)) catch reason { :failed(reason) })
+  expected = Ending.returned(run(program, input)) catch reason { :failed(reason) }
+  expect (if ending is :returned(ran) { :returned(Run { ..ran, cells_kept: [] }) } else { ending })
+    == expected
   ending
 }
 
@@ -45,7 +47,7 @@ fn run(program: Program, input: Int) -> Run {
   var model = Model { program }
   result = model.evaluate(program.functions[0].body, [:constant(:number(input))])
   value = model.show(result)
-  Run { value, counts: model.counts() }
+  Run { value, counts: model.counts(), cells_kept: [] }
 }
 
 fn Model.counts(self) -> Counts {

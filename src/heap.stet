@@ -129,7 +129,7 @@ spec fn Heap.adds_to(self, earlier: Heap) -> Bool {
     and every address, cell in earlier.cells { cell is :free or @cells[address] == cell }
 }
 
-spec fn Heap.in_use(self) -> Int { @cells.size - @free.size }
+pub fn Heap.in_use(self) -> Int { @cells.size - @free.size }
 
 // How many cells there will be when the next collection is due.
 spec fn Heap.size_when_due(self) -> Int { max(@cells.size, @in_use() + @allowance) }

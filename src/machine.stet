@@ -10,7 +10,11 @@ pub data Options {
   collects_always: Bool = false,  // for tests: collect garbage before every allocation
 }
 
-pub data Run { value: Text, counts: Counts }
+pub data Run {
+  value: Text,
+  counts: Counts,
+  cells_kept: List<Int>,  // with `collects_always`, how many cells each collection left in use
+}
 
 pub data Counts {
   calls: Size,
@@ -42,6 +46,7 @@ type Machine {
   base: Size = 0,      // where the running frame starts in the stack
   calls: Size = 0,
   steps: Size = 0,
+  cells_kept: List<Int> = [],
   unprinted: List<Piece> = [],
 }
   // Nothing that the machine may go on to use has been freed.
@@ -83,7 +88,7 @@ pub fn run(program: Program, function: FunctionId, inputs: [Int], options: Optio
     fail machine.located(error, program)
   }
 
-  Run { value, counts: machine.counts() }
+  Run { value, counts: machine.counts(), cells_kept: machine.cells_kept }
 }
 
 // Names the function whose code failed, unless it was printing that did.
@@ -219,6 +224,7 @@ fn Machine.make_room(edit self) {
   }
 
   @heap.collect(roots, @stack.size + @callers.size + @unprinted.size)
+  if @options.collects_always { @cells_kept.push(@heap.in_use()) }
 }
 
 fn Machine.push_parts(edit self, address: Address) {

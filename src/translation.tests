@@ -43,6 +43,33 @@ fn run_printed(analysis: Analysis, input: Int) -> Ending {
   eager_model.checked_ending(reread, input)
 }
 
+const walks = """
+  fun avg(xs, n) = sum(xs, 0) / n
+  fun f(c, xs, ys) = if c then sum(xs, 0) + 1 else sum(ys, 0)
+  fun upto(a, b) = if a > b then [] else a :: upto(a + 1, b)
+  fun sum(xs, t) = case xs of [] -> t | x :: r -> sum(r, t + x)
+  """
+
+// Returns the most cells that are in use at once, when `main` has this body and is given `n`.
+fn most_kept(body: Str, n: Int) -> Int? {
+  program = parser.parse("fun main(n) = {body}  {walks}", :lazy)
+  :returned(run) = run_printed(solver.analyze(program), n) else panic("it has a value")
+  run.cells_kept.max()
+}
+
+test "a list that's walked once takes no more memory when it's long, whether or not it has a name" {
+  body = each(
+    "sum(upto(1, n), 0) + 1",
+    "avg(upto(1, n), n)",
+    "let xs = upto(1, n) in sum(xs, 0) + 1",
+    "case upto(1, n) of [] -> 0 | x :: r -> sum(r, 0) + x",
+    "let xs = upto(1, n) in [sum(xs, 0) + 1]",
+    "let xs = upto(1, n) in case (xs, xs) of (ys, _) -> sum(ys, 0) + 1",
+    "let xs = upto(1, n) in f(n > 0, xs, xs)",
+  )
+  expect most_kept(body, 200) == most_kept(body, 5)
+}
+
 // Checks every rule on one program. Returns the delays that the analysis saved, or none if
 // the program has no value.
 fn compare_with_model(program: Program, input: Int) -> Int? {
