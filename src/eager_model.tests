@@ -1,5 +1,6 @@
 // A plain interpreter for eager programs, to compare the machine and its counts with. It walks the
-// tree, and has no instructions, frames or garbage collector.
+// tree, and has no instructions or frames. It frees nothing, but before it makes a pair, a list
+// cell or a delay, it counts those that what's left to run can reach.
 import ./machine { Counts, Run }
 import ./model { NoValue, is_step, max_calls, operate }
 import ./syntax { Constant, Expr, Program, Shape }
@@ -14,6 +15,8 @@ type Model {
   calls: Size = 0,
   steps: Size = 0,
   most_unforced: Int = 0,
+  held: List<Value> = [],  // by whatever is waiting for the expression that's being evaluated
+  cells_kept: List<Int> = [],
 }
 
 // How a run ends.
@@ -26,9 +29,7 @@ pub fn checked_ending(program: Program, input: Int) -> Ending {
     :failed(reason_in(error.message))
   }
 
-  expected = Ending.returned(run(program, input)) catch reason { :failed(reason) }
-  expect (if ending is :returned(ran) { :returned(Run { ..ran, cells_kept: [] }) } else { ending })
-    == expected
+  expect ending == (Ending.returned(run(program, input)) catch reason { :failed(reason) })
   ending
 }
 
@@ -47,7 +48,7 @@ fn run(program: Program, input: Int) -> Run {
   var model = Model { program }
   result = model.evaluate(program.functions[0].body, [:constant(:number(input))])
   value = model.show(result)
-  Run { value, counts: model.counts(), cells_kept: [] }
+  Run { value, counts: model.counts(), cells_kept: model.cells_kept }
 }
 
 fn Model.counts(self) -> Counts {
@@ -66,37 +67,54 @@ fn Model.evaluate(edit self, expr: Expr, scope: [Value]) -> Value {
     :constant(constant) => :constant(constant)
     :variable(slot) => scope[slot]
     :operation(operator, left, right) => {
-      operands = (@evaluate(left, scope), @evaluate(right, scope))
+      operands = @evaluate_both(left, right, scope)
       (:constant(:number(a)), :constant(:number(b))) = operands else fail NoValue.wrong_kind
       :constant(operate(operator, a, b))
     }
     :branch(condition, if_true, if_false) => {
-      :constant(:truth(truth)) = @evaluate(condition, scope) else fail NoValue.wrong_kind
+      later = mentioned(if_true, scope) + mentioned(if_false, scope)
+      :constant(:truth(truth)) =
+        @evaluate_holding(later, condition, scope) else fail NoValue.wrong_kind
       if truth { @evaluate(if_true, scope) } else { @evaluate(if_false, scope) }
     }
     :bind(_, value, body) => {
-      bound = @evaluate(value, scope)
+      bound = @evaluate_holding(mentioned(body, scope), value, scope)
       @evaluate(body, scope + [bound])
     }
-    :join(shape, first, second) => :joined(shape, @part(first, scope), @part(second, scope))
+    :join(shape, first, second) => {
+      (first_part, second_part) = @evaluate_both(first, second, scope)
+      @count_kept([first_part, second_part])
+      @parts.extend([first_part, second_part])
+      :joined(shape, @parts.size - 2, @parts.size - 1)
+    }
     :split_pair(pair, _, body) => {
-      :joined(:pair, first, second) = @evaluate(pair, scope) else fail NoValue.wrong_kind
+      :joined(:pair, first, second) =
+        @evaluate_holding(mentioned(body, scope), pair, scope) else fail NoValue.wrong_kind
       @evaluate(body, scope + [@parts[first], @parts[second]])
     }
-    :split_list(list, if_empty, _, if_cell) => match @evaluate(list, scope) {
-      :constant(:empty) => @evaluate(if_empty, scope)
-      :joined(:cell, item, rest) => @evaluate(if_cell, scope + [@parts[item], @parts[rest]])
-      else => fail NoValue.wrong_kind
+    :split_list(list, if_empty, _, if_cell) => {
+      later = mentioned(if_empty, scope) + mentioned(if_cell, scope)
+      match @evaluate_holding(later, list, scope) {
+        :constant(:empty) => @evaluate(if_empty, scope)
+        :joined(:cell, item, rest) => @evaluate(if_cell, scope + [@parts[item], @parts[rest]])
+        else => fail NoValue.wrong_kind
+      }
     }
     :call(function, arguments) => {
       program = @program
-      values = arguments.map(argument => @evaluate(argument, scope))
+      var values = List<Value>()
+      for at, argument in arguments {
+        later = arguments[at + 1..].flat_map(other => mentioned(other, scope))
+        values.push(@evaluate_holding(values + later, argument, scope))
+      }
+
       if @calls == max_calls { fail NoValue.too_many_calls }
       @calls += 1
       @evaluate(program.functions[function].body, values)
     }
     :error(message) => fail NoValue.error(message)
     :delay(work) => {
+      @count_kept(mentioned(work, scope))
       @delays.push(:unforced(work, scope))
       @most_unforced = max(@most_unforced, @delays.count(delay => delay is :unforced(_, _)))
       :delay(@delays.size - 1)
@@ -105,16 +123,48 @@ fn Model.evaluate(edit self, expr: Expr, scope: [Value]) -> Value {
   }
 }
 
-fn Model.part(edit self, expr: Expr, scope: [Value]) -> Size {
+fn Model.evaluate_both(edit self, first: Expr, second: Expr, scope: [Value]) -> (Value, Value) {
+  value = @evaluate_holding(mentioned(second, scope), first, scope)
+  (value, @evaluate_holding([value], second, scope))
+}
+
+fn Model.evaluate_holding(edit self, values: [Value], expr: Expr, scope: [Value]) -> Value {
+  @held.extend(values)
   value = @evaluate(expr, scope)
-  @parts.push(value)
-  @parts.size - 1
+  @held.truncate(@held.size - values.size)
+  value
+}
+
+// The values of the variables in this scope that the expression mentions, in any of its arms.
+fn mentioned(expr: Expr, scope: [Value]) -> List<Value> {
+  var values = List<Value>()
+  if expr is :variable(slot) and slot < scope.size { values.push(scope[slot]) }
+  expr.each_child((child, _) => values.append(mentioned(child, scope)))
+  values
+}
+
+// Counts the cells that are reached from what's held, or from what a new cell is about to hold.
+fn Model.count_kept(edit self, contents: [Value]) {
+  var pending = @held + contents, cells = Set<Value>()
+  while pending.pop() is some(value) {
+    if value is :constant(_) or not cells.add(value) { continue }
+    if value is :joined(_, first, second) { pending.extend([@parts[first], @parts[second]]) }
+    if value is :delay(index) {
+      match @delays[index] {
+        :unforced(work, scope) => pending.append(mentioned(work, scope))
+        :running => {}
+        :done(computed) => pending.push(computed)
+      }
+    }
+  }
+
+  @cells_kept.push(cells.size)
 }
 
 fn Model.force(edit self, value: Value) -> Value {
   :delay(index) = value else return value
   computed = match replace(edit @delays[index], :running) {
-    :unforced(work, scope) => @evaluate(work, scope)
+    :unforced(work, scope) => @evaluate_holding([value], work, scope)
     :done(computed) => computed
     :running => panic("a delay can't refer to itself")
   }
@@ -128,12 +178,12 @@ fn Model.show(edit self, value: Value) -> Text {
   match rest {
     :constant(:number(number)) => "{number}"
     :constant(:truth(truth)) => if truth { "true" } else { "false" }
-    :joined(:pair, first, second) => "({@show(@parts[first])}, {@show(@parts[second])})"
+    :joined(:pair, first, second) => "({@show_before(first, second)}, {@show(@parts[second])})"
     :delay(_) => fail NoValue.wrong_kind
     :constant(:empty) | :joined(:cell, _, _) => {
       var items = List<Text>()
       while rest is :joined(:cell, item, others) {
-        items.push(@show(@parts[item]))
+        items.push(@show_before(item, others))
         rest = @force(@parts[others])
       }
 
@@ -141,4 +191,12 @@ fn Model.show(edit self, value: Value) -> Text {
       "[{items.join(", ")}]"
     }
   }
+}
+
+// Shows one part of a pair or a list cell, while the other waits to be shown.
+fn Model.show_before(edit self, part: Size, other: Size) -> Text {
+  @held.push(@parts[other])
+  text = @show(@parts[part])
+  _ = @held.pop()
+  text
 }
