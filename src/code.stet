@@ -1,5 +1,6 @@
 // Turns an eager program into instructions for the machine. They work on a stack of values, where
 // each running function or delay has a frame that starts with its arguments or captured variables.
+import ./liveness { Arms, Liveness, VariableId }
 import ./syntax { Constant, Expr, FunctionId, Operator, Program, Shape, Slot }
 
 pub type Instruction =
@@ -23,11 +24,12 @@ pub data Code {
   instructions: List<Instruction> = [],
   entries: List<Size> = [],  // where each function starts
   messages: List<Text> = [],
+  liveness: Liveness = Liveness(),
 }
 
 // The frame that's being compiled.
 type Frame {
-  offsets: List<Size?>,  // where each variable is, or none if a delay didn't capture it
+  variables: List<VariableId?>,  // for each slot, or none if a delay didn't capture it
   height: Size,
 }
 
@@ -38,11 +40,11 @@ pub fn compile(program: Program) -> Code {
   var code = Code {}
   for function in program.functions {
     code.entries.push(code.instructions.size)
-    height = function.parameters.size
-    var frame = Frame { offsets: List.filled_by(height, slot => some(slot)), height }
-    code.add(function.body, edit frame, :tail)
+    var frame = Frame { variables: [], height: 0 }
+    code.add_with(function.parameters.size, function.body, edit frame, :tail)
   }
 
+  code.liveness.finish()
   code
 }
 
@@ -56,7 +58,7 @@ fn Code.add(edit self, expr: Expr, edit frame: Frame, position: Position) {
   var is_on_top = true  // Otherwise each path has ended with a call or an expression in `position`.
   match expr {
     :constant(constant) => @emit(:push(constant))
-    :variable(slot) => @emit(:load(frame.offset_of(slot)))
+    :variable(slot) => @add_load(slot, frame)
     :operation(operator, left, right) => {
       @add(left, edit frame, :inner)
       @add(right, edit frame, :inner)
@@ -66,7 +68,7 @@ fn Code.add(edit self, expr: Expr, edit frame: Frame, position: Position) {
       test = @add_subject(condition, edit frame)
       @add(if_true, edit frame, position)
       frame.height = height
-      @instructions[test] = :jump_unless(@add_alternative(if_false, edit frame, position))
+      @instructions[test] = :jump_unless(@add_alternative(test, if_false, edit frame, position))
       is_on_top = false
     }
     :bind(_, value, body) => {
@@ -90,7 +92,7 @@ fn Code.add(edit self, expr: Expr, edit frame: Frame, position: Position) {
       test = @add_subject(list, edit frame)
       @add_with(2, if_cell, edit frame, position)
       frame.height = height
-      @instructions[test] = :split_list(@add_alternative(if_empty, edit frame, position))
+      @instructions[test] = :split_list(@add_alternative(test, if_empty, edit frame, position))
       is_on_top = false
     }
     :call(function, arguments) => {
@@ -121,37 +123,51 @@ fn Code.add_subject(edit self, subject: Expr, edit frame: Frame) -> Size {
   @reserve()
 }
 
-// Adds the second of two paths, which the first one jumps over, and returns where it starts.
-fn Code.add_alternative(edit self, expr: Expr, edit frame: Frame, position: Position) -> Size {
+// Adds the second of two paths from a test, and returns where it starts. The first jumps over it.
+fn Code.add_alternative(
+  edit self,
+  test: Size,
+  expr: Expr,
+  edit frame: Frame,
+  position: Position,
+) -> Size {
   jump = @reserve()
   @add(expr, edit frame, position)
   @instructions[jump] = :jump(@instructions.size)
+  @liveness.note_arms(Arms { first: test + 1, second: jump + 1, end: @instructions.size })
   jump + 1
 }
 
 // Adds an expression in whose scope the last `count` values that were pushed are new variables.
 fn Code.add_with(edit self, count: Size, body: Expr, edit frame: Frame, position: Position) {
-  for index in 0..count { frame.offsets.push(frame.height + index) }
+  outer = @liveness.innermost
+  for index in 0..count {
+    frame.variables.push(@liveness.declare(frame.height + index))
+  }
+
   frame.height += count
   @add(body, edit frame, position)
   if position is :inner { @emit(:unbind(count)) }
-  frame.offsets.truncate(frame.offsets.size - count)
+  frame.variables.truncate(frame.variables.size - count)
+  @liveness.innermost = outer
 }
 
 // A delay captures only the variables that it uses, so that it keeps nothing else alive.
 fn Code.add_delay(edit self, body: Expr, outer: Frame) {
   var used = Set<Slot>()
-  add_variables(body, outer.offsets.size, edit used)
+  add_variables(body, outer.variables.size, edit used)
+  for slot in used { @add_load(slot, outer) }
+  start = @reserve()
 
-  var frame = Frame { offsets: List.filled(outer.offsets.size, none), height: 0 }
+  innermost = replace(edit @liveness.innermost, none)
+  var frame = Frame { variables: List.filled(outer.variables.size, none), height: 0 }
   for slot in used {
-    @emit(:load(outer.offset_of(slot)))
-    frame.offsets[slot] = frame.height
+    frame.variables[slot] = @liveness.declare(frame.height)
     frame.height += 1
   }
 
-  start = @reserve()
   @add(body, edit frame, :tail)
+  @liveness.innermost = innermost
   @instructions[start] = :delay(used.size, @instructions.size)
 }
 
@@ -160,14 +176,18 @@ fn add_variables(expr: Expr, scope_size: Size, edit used: Set<Slot>) {
   expr.each_child((child, _) => add_variables(child, scope_size, edit used))
 }
 
-fn Code.emit(edit self, instruction: Instruction) { @instructions.push(instruction) }
+fn Code.add_load(edit self, slot: Slot, frame: Frame) {
+  variable = frame.variables[slot] else panic("a delay captures each variable that it uses")
+  @emit(:load(@liveness.note_use(variable)))
+}
+
+fn Code.emit(edit self, instruction: Instruction) {
+  @instructions.push(instruction)
+  @liveness.note_instruction()
+}
 
 // Adds a placeholder for an instruction whose target isn't known yet.
 fn Code.reserve(edit self) -> Size {
   @emit(:leave)
   @instructions.size - 1
-}
-
-fn Frame.offset_of(self, slot: Slot) -> Size {
-  @offsets[slot] else panic("a delay captures each variable that it uses")
 }
