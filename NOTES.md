@@ -1,9 +1,7 @@
 # Notes
 
 ## Open questions about the spec
-- **Should a run forget a variable after its last use?** It doesn't: a variable keeps its value until
-  its scope ends, or its function makes a tail call. So `let xs = upto(1, n) in sum(xs, 0) + 1` holds
-  the whole list, though `sum(upto(1, n), 0) + 1` doesn't. No value or count depends on this.
+None.
 
 ## Rules that must always hold
 1. A program that returns a value lazily returns the same value after translation, and one that has no
@@ -13,6 +11,9 @@
 4. The eager program that's printed is the one that was counted: it reads back unchanged, and runs.
 5. The analysis never makes a program that returns create more delays, or make more calls.
 6. A mistake in a program gets a message and an exit code, and never a crash or a wrong number.
+7. A list that's walked once, and that nothing left to run can reach, takes no more memory when it's
+   long than when it's short, whether or not it has a name.
+8. Nothing is forgotten that the run goes on to use.
 
 ## Other rules
 - `report` counts both the delays that are written in the eager program and those that are made as its

@@ -67,6 +67,13 @@ first used. An eager program computes them at once, and has two more forms. `del
 is. Constants, names, pairs and list cells have nothing to compute, so the translation delays only
 their parts.
 
+A run forgets a variable after its last use. While a call or a `force` is under way, a variable keeps
+its value alive only if what's left to run of its function or delay mentions it. An arm that may still
+be taken counts, and one that was passed over doesn't. A delay that hasn't been forced keeps what it
+mentions. So `let xs = upto(1, n) in sum(xs, 0) + 1` takes the same memory for any `n`, and
+`sum(xs, 0) + sum(xs, 1)` keeps the list and computes it once. `report` also runs the translation
+without the analysis, so it takes the memory of the delays that pile up there.
+
 An expression may nest 2,000 levels deep, and each item of a list in brackets is a level. A program
 may be of any width, and the analysis never gives up on it. At worst, its time grows with the cube of
 a function's parameters, and with the square of the functions that one calls. Programs that were built

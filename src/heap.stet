@@ -5,7 +5,9 @@ import ./syntax { Constant, Shape }
 part proofs/heap
 
 pub type Address = Size
-pub type Value = constant(Constant) | joined(Shape, Address) | delay(Address)
+
+// `forgotten` takes the place of a variable's value once nothing will use it.
+pub type Value = constant(Constant) | joined(Shape, Address) | delay(Address) | forgotten
 
 // What a delay has postponed: where its code starts, and the variables that the code uses.
 pub data Work { entry: Size, captured: List<Value> }
@@ -62,12 +64,12 @@ pub type Heap {
     every value in contents(cell) { is_in(@cells, value) }
   }
 
-// Says that the value is a constant, or points at a cell of its own kind.
+// Says that if the value points at a cell, that's one of its own kind.
 pub spec fn Heap.holds(self, value: Value) -> Bool { is_in(@cells, value) }
 
 spec fn is_in(cells: [Cell], value: Value) -> Bool {
   match value {
-    :constant(_) => true
+    :constant(_) | :forgotten => true
     :joined(_, address) => address < cells.size and cells[address] is :parts(_, _)
     :delay(address) =>
       address < cells.size and cells[address] is :waiting(_, _) | :running | :done(_)
@@ -270,7 +272,7 @@ fn reached(cells: [Cell], take pending: List<Value>) -> List<Bool> {
     }
 
     address = match value {
-      :constant(_) => continue
+      :constant(_) | :forgotten => continue
       :joined(_, address) | :delay(address) => address
     }
 

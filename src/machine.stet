@@ -131,7 +131,7 @@ inline fn Machine.step(edit self, instruction: Instruction) {
 
   match instruction {
     :push(constant) => @stack.push(:constant(constant))
-    :load(offset) => @stack.push(@stack[@base + offset])
+    :load(offset) => @load(offset)
     :operate(operator) => @operate(operator)
     :jump(to) => @position = to
     :jump_unless(to) => match @inspect() {
@@ -167,6 +167,12 @@ inline fn Machine.step(edit self, instruction: Instruction) {
 }
 
 fn Machine.pop(edit self) -> Value { @stack.pop() else panic("an instruction has its operands") }
+
+inline fn Machine.load(edit self, offset: Size) {
+  value = @stack[@base + offset]
+  if value is :forgotten { panic("a variable is only forgotten after its last use") }
+  @stack.push(value)
+}
 
 // Pops the value that an operator, an `if` or a `case` looks at, and counts that step.
 fn Machine.inspect(edit self) -> Value {
@@ -206,6 +212,7 @@ fn Machine.make_room(edit self) {
 
   if not @heap.is_collection_due() and not @options.collects_always { return }
 
+  @forget_dead_variables()
   var roots = copy @stack
   for at, caller in @callers {
     invariant every done in @callers[..at] {
@@ -225,6 +232,16 @@ fn Machine.make_room(edit self) {
 
   @heap.collect(roots, @stack.size + @callers.size + @unprinted.size)
   if @options.collects_always { @cells_kept.push(@heap.in_use()) }
+}
+
+// Only a collection can tell that a variable was forgotten, so it's put off until there is one.
+fn Machine.forget_dead_variables(edit self) {
+  var position = @position, base = @base
+  for caller in reverse @callers {
+    @code.liveness.each_dead(position - 1, offset => @stack[base + offset] = :forgotten)
+    position = caller.position
+    base = caller.base
+  }
 }
 
 fn Machine.push_parts(edit self, address: Address) {
@@ -321,6 +338,7 @@ fn Machine.print(edit self, result: Value) -> Text {
         }
         :joined(:cell, address) => @print_cell("[", address, edit out)
         :delay(_) => fail RunError { message: "a delay in the result holds another delay" }
+        :forgotten => panic("a forgotten variable is never loaded")
       }
       :rest_of_list(rest) => match @forced(rest) {
         :constant(:empty) => out.add("]")
@@ -359,5 +377,6 @@ fn description(value: Value) -> Text {
     :joined(:pair, _) => "a pair"
     :joined(:cell, _) => "a list"
     :delay(_) => "a delay that wasn't forced"
+    :forgotten => panic("a forgotten variable is never loaded")
   }
 }

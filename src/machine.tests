@@ -66,6 +66,17 @@ test "a long loop uses the same cells again" {
   expect machine.execute() is :joined(:pair, address) and address < 20_000
 }
 
+test "a long list that has a name is collected as it's walked" {
+  source = """
+    fun f() = let xs = upto(1, 100000) in last(xs, 0) + 1
+    fun upto(a, b) = if a > b then [] else a :: delay(upto(a + 1, b))
+    fun last(xs, seen) = case xs of [] -> seen | x :: rest -> last(force(rest), x)
+    """
+  var machine = Machine { code: code.compile(parser.parse(source, :eager)), options: Options {} }
+  machine.push_frame(0, none)
+  expect machine.execute() == :constant(:number(100_001)) and machine.heap.in_use() < 20_000
+}
+
 // Makes 100,000 pairs that nothing keeps, and returns how many collections that took.
 fn collections_for_garbage(take machine: Machine) -> Int {
   var count = 0
@@ -80,12 +91,16 @@ fn collections_for_garbage(take machine: Machine) -> Int {
 }
 
 test "collections are rare while each has a long way to search for its roots" {
-  idle = Machine { code: Code {}, options: Options {} }
+  idle = Machine {
+    code: code.compile(parser.parse("fun f() = f() + 1", :eager)),
+    options: Options {},
+  }
+
   printing = Machine { ..idle, unprinted: List.filled(100_000, :text(")")) }
   expect collections_for_garbage(printing) == 1
 
-  waiting = Caller { position: 0, base: 0, delay: none }
-  expect collections_for_garbage(Machine { ..idle, callers: List.filled(100_000, waiting) }) == 1
+  callers = List.filled(100_000, Caller { position: 1, base: 0, delay: none })
+  expect collections_for_garbage(Machine { ..idle, position: 1, callers }) == 1
 }
 
 test "a run stops at its limit on calls" {
