@@ -99,6 +99,9 @@ Throughout a run of the machine:
 - A garbage collection leaves unchanged all that the machine can still reach, and frees the cells
   that its roots don't lead to. No value in the machine points at a freed cell, and nothing new is
   put in a cell that's in use.
+- Before a collection, each value on the stack is either left as it is or forgotten. That it's the
+  right ones that are forgotten is only tested, apart from one step: searching just a variable's last
+  uses gives the same answer as searching them all.
 - The next collection isn't due until there has been an allocation for each thing that this one
   looked at. Until then the heap can only grow to twice what's in use, plus a cell for each entry in
   the machine's stacks and 10,000 more. That the machine collects when it's due is only tested.
@@ -109,20 +112,23 @@ repeat any. Apart from the arithmetic's, they don't rule out a crash.
 
 ## What's checked on every run
 The search for what's needed isn't proved, so its answer goes through a proved check. `report` also
-checks that if the translation without the analysis gives a value, the other gives the same one.
+checks that if the translation without the analysis gives a value, the other gives the same one. A run
+checks each variable that it reads, and would crash before it used one that had been forgotten.
 
 ## What's only tested
-The parser, the printer, the counts, the report's text, and that the machine follows the meaning.
-Most of this is tested on thousands of random programs, with names that hide each other, nested pairs
-and lists, and planted mistakes.
+The parser, the printer, the counts, the report's text, which variables are forgotten, and that the
+machine follows the meaning. Most of this is tested on thousands of random programs, with names that
+hide each other, nested pairs and lists, and planted mistakes.
 - Each is translated, printed, read back unchanged and run. It has to give the same value as a plain
   lazy interpreter, with exactly as many calls, operators, `if`s and `case`s, so none of those is done
   twice. If it has no value, it has to fail too, and without the analysis, for the same reason.
 - Every count has to equal a plain eager interpreter's, for the translations and for random eager
   programs. The analysis may only save delays, and only those that would have been computed.
+- Before each allocation, a collection has to keep exactly as many pairs, list cells and delays as
+  that interpreter finds that what's left to run can reach.
 - The meaning that the proofs use has to give what the machine prints, and no value where that fails.
   They differ in one way: `1 :: 2` is a value in the meaning, but the machine refuses to print it.
 - The analysis has to find as much as an exhaustive search.
 
 Other tests cover mistyped programs, the deepest and widest ones, and that a long loop's garbage is
-collected.
+collected, as is a list that has a name while it's walked.

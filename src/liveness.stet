@@ -78,11 +78,46 @@ fn mirrored_positions(count: Size, all_arms: [Arms]) -> List<Int> {
   })
 }
 
-// Leaves out each use that leads to another. The rest are in order, and in reverse when mirrored.
+spec fn leads_to_any(position: Int, uses: [Size], mirrored: [Int]) -> Bool {
+  any use in uses {
+    position < use < mirrored.size and 0 <= position and mirrored[position] < mirrored[use]
+  }
+}
+
+// Says that the uses are in order, and in reverse order when they're mirrored.
+spec fn are_last(uses: [Size], mirrored: [Int]) -> Bool {
+  (every use in uses { use < mirrored.size }) and every i in 0..uses.size {
+    every j in 0..i { uses[j] <= uses[i] and mirrored[uses[j]] > mirrored[uses[i]] }
+  }
+}
+
+// Leaves out each use that leads to another.
 fn last_uses(uses: [Size], mirrored: [Int]) -> List<Size> {
+  require uses.is_sorted(), uses.all(use => use < mirrored.size)
+  claim are_last(result, mirrored)
+  claim every position in 0..mirrored.size {
+    leads_to_any(position, result, mirrored) == leads_to_any(position, uses, mirrored)
+  }
+
   var last = List<Size>()
-  for use in uses {
-    while last.last() is some(earlier) and mirrored[earlier] <= mirrored[use] { _ = last.pop() }
+  for at, use in uses {
+    invariant are_last(last, mirrored)
+    invariant every kept in last { uses[..at].has(kept) }
+    invariant every done in uses[..at] {
+      any kept in last { done <= kept and mirrored[done] <= mirrored[kept] }
+    }
+
+    while last.last() is some(earlier) and mirrored[earlier] <= mirrored[use] {
+      invariant are_last(last, mirrored)
+      invariant every kept in last { uses[..at].has(kept) }
+      invariant every done in uses[..at] {
+        mirrored[done] <= mirrored[use]
+          or any kept in last { done <= kept and mirrored[done] <= mirrored[kept] }
+      }
+
+      _ = last.pop()
+    }
+
     last.push(use)
   }
 
@@ -91,6 +126,8 @@ fn last_uses(uses: [Size], mirrored: [Int]) -> List<Size> {
 
 // Of the last uses that come later, the first is also the latest in the mirrored code.
 fn is_used_after(position: Size, last: [Size], mirrored: [Int]) -> Bool {
+  claim if are_last(last, mirrored) { result == leads_to_any(position, last, mirrored) }
+
   next = last.partition_point(use => use <= position)
   next < last.size and mirrored[position] < mirrored[last[next]]
 }

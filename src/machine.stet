@@ -169,6 +169,9 @@ inline fn Machine.step(edit self, instruction: Instruction) {
 fn Machine.pop(edit self) -> Value { @stack.pop() else panic("an instruction has its operands") }
 
 inline fn Machine.load(edit self, offset: Size) {
+  // A run can't go on with a value that was forgotten too soon.
+  claim @stack.last() is some(loaded) and loaded is not :forgotten
+
   value = @stack[@base + offset]
   if value is :forgotten { panic("a variable is only forgotten after its last use") }
   @stack.push(value)
@@ -200,6 +203,9 @@ spec fn Machine.size(self) -> Int { @stack.size + @callers.size + @unprinted.siz
 
 // This has to come before an instruction pops its operands, or they would be collected.
 fn Machine.make_room(edit self) {
+  // A value that isn't forgotten stays in its place, and so does all that it leads to.
+  claim @stack.size == (old @stack).size
+  claim every at, value in @stack { value == (old @stack)[at] or value is :forgotten }
   claim every value in @stack { @heap.keeps(old @heap, value) }
   claim every piece in @unprinted {
     if piece is :value(value) | :rest_of_list(value) { @heap.keeps(old @heap, value) }
