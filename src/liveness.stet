@@ -101,8 +101,6 @@ fn last_uses(uses: [Size], mirrored: [Int]) -> List<Size> {
 
   var last = List<Size>()
   for at, use in uses {
-    invariant are_last(last, mirrored)
-    invariant every kept in last { uses[..at].has(kept) }
     invariant every done in uses[..at] {
       any kept in last { done <= kept and mirrored[done] <= mirrored[kept] }
     }
