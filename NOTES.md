@@ -34,6 +34,8 @@ None.
 - Overflow, division by zero and a value of the wrong kind are errors when they're computed. There's
   no type check, and `and` and `or` give their right side as it is. Division rounds down, and only
   numbers can be compared.
+- An argument or a part that has been computed is kept until its call or its pair is made, even if
+  nothing uses it then. So `g(xs, sum(xs, 0))` keeps the list when `sum` is called early.
 - A `let` can't refer to itself. A function with no arguments is computed again at each call.
 - `main`'s value is computed in full before any of it is printed. That forces each delay in it, or
   the value itself if that's a delay. It's an error if a delay there holds another, or if a list there
