@@ -6,7 +6,8 @@ None.
 ## Rules that must always hold
 1. A program that returns a value lazily returns the same value after translation, and one that has no
    value lazily has none after it.
-2. An argument is evaluated early only when the function can't return without it.
+2. An argument is evaluated early only when the function can't return without it. It can't return
+   without a marked one.
 3. A delayed value is computed at most once, however often it's used.
 4. The eager program that's printed is the one that was counted: it reads back unchanged, and runs.
 5. The analysis never makes a program that returns create more delays, or make more calls.
@@ -14,15 +15,22 @@ None.
 7. A list that's walked once, and that nothing left to run can reach, takes no more memory when it's
    long than when it's short, whether or not it has a name.
 8. Nothing is forgotten that the run goes on to use.
+9. A program with marks that returns a value returns the same one without them.
+10. A marked value is always computed before its body or arm starts, and still at most once.
+11. The rows of `delays` are exactly the delays that `compile` writes, and their created and computed
+    counts add up to `report`'s.
 
 ## Other rules
 - `report` counts both the delays that are written in the eager program and those that are made as its
   function `main` runs.
-- "Without the analysis", every argument and `let` that has something to compute is delayed. A
-  constant, a name, a pair or a list cell is already a value, so it's passed as it is in both
-  translations, and only its parts are delayed.
+- "Without the analysis", every argument and `let` that has something to compute is delayed, unless
+  it's marked. A constant, a name, a pair or a list cell is already a value, so it's passed as it is
+  in both translations, and only its parts are delayed.
 - `error(…)` isn't returning. So a program that has no value when it's run lazily may fail with another
-  error after translation, or never end.
+  error after translation, or never end. That goes for marks too: the analysis may evaluate something
+  that's needed before a marked value, and `delays` gives the error of the one translation that it runs.
+- A mark that's a mistake is reported at the `!`. There may be space between a mark and its name.
+- A marked argument is computed before its call counts toward `--max-calls`.
 - A program may build `1 :: 2` and take it apart, but it's an error in `main`'s value.
 - Only a program's depth is limited. The analysis doesn't give up on a huge one, however long it takes.
 - A function needs a pair or a list if it needs its outermost shape. The parts stay delayed, even if
@@ -45,5 +53,7 @@ None.
 - "Most unforced at once" includes delays that are never forced.
 - An eager program may nest 4,000 levels deep, so every translation can be read back. In either
   language, more than two pairs of parentheses at each level can reach the limit sooner.
-- `--max-calls` limits only calls. A value whose parts are shared is printed in full, however large.
+- `--max-calls` limits only calls. A value whose parts are shared is printed in full, however large,
+  and `delays` walks all of it too, though it keeps none of the text.
+- `delays` prints just its header for a translation that has no delays.
 - A comment ends at a line feed, and not at a carriage return by itself.
