@@ -29,7 +29,10 @@ pub spec fn lazy(program: Program, expr: Expr, scope: [Closure], fuel: Int) -> L
       :constant(:truth(truth)) = lazy(program, condition, scope, fuel) else return :stuck
       if truth { lazy(program, if_true, scope, fuel) } else { lazy(program, if_false, scope, fuel) }
     }
-    :bind(_, value, body) => lazy(program, body, scope + [postponed(value, scope)], fuel)
+    :bind(binder, value, body) => {
+      if binder.is_marked and lazy(program, value, scope, fuel) is :stuck { return :stuck }
+      lazy(program, body, scope + [postponed(value, scope)], fuel)
+    }
     :join(shape, first, second) => :joined(shape, postponed(first, scope), postponed(second, scope))
     :split_pair(pair, _, body) => {
       :joined(:pair, first, second) = lazy(program, pair, scope, fuel) else return :stuck

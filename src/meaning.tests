@@ -78,7 +78,7 @@ data Sample { program: Program, ending: Ending }
 // Without sharing, a rare program takes exponential time, so the same ones are always tried.
 type Seed = Int where 0 <= it < 1_000
 
-fn sample(seed: Seed, dialect: Dialect) -> Sample {
+fn sample(seed: Seed, dialect: Dialect, has_marks: Bool) -> Sample {
   spec trial = Trial { function: 0, inputs: [:number(2)], fuel: 100 }
   tested claim succeeds
     and if result.ending != :failed(:too_many_calls) {
@@ -88,7 +88,7 @@ fn sample(seed: Seed, dialect: Dialect) -> Sample {
       }
     }
 
-  program = samples.program(u64(seed), dialect)
+  program = samples.program(u64(seed), dialect, has_marks and dialect is :lazy)
   eager_program = match dialect {
     :lazy => translation.translate(Analysis.skipped(program))
     :eager => program
@@ -98,5 +98,7 @@ fn sample(seed: Seed, dialect: Dialect) -> Sample {
 }
 
 test "random programs mean what the machine prints, and are stuck if it fails" {
-  _ = sample(each(0..1_000), each(Dialect.lazy, :eager))
+  _ = sample(each(0..1_000), each(Dialect.lazy, :eager), false)
 }
+
+test "so do random programs with marks" { _ = sample(each(0..1_000), :lazy, true) }

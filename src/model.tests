@@ -1,7 +1,8 @@
 // A plain lazy interpreter, to compare the translations with. It postpones every argument, `let`
-// and part of a pair or a list, and computes each one the first time that it's used.
+// and part of a pair or a list, and computes each one the first time that it's used. Only what's
+// marked is computed at once.
 import ./samples
-import ./syntax { Constant, Expr, Operator, Program, Shape }
+import ./syntax { Binder, Constant, Expr, Operator, Program, Shape }
 
 pub const max_calls = 500
 
@@ -52,8 +53,8 @@ fn Model.evaluate(edit self, expr: Expr, scope: [Size]) -> Value {
       :constant(:truth(truth)) = @evaluate(condition, scope) else fail NoValue.wrong_kind
       if truth { @evaluate(if_true, scope) } else { @evaluate(if_false, scope) }
     }
-    :bind(_, value, body) => {
-      thunk = @postpone(value, scope)
+    :bind(binder, value, body) => {
+      thunk = @bind(binder, value, scope)
       @evaluate(body, scope + [thunk])
     }
     :join(shape, first, second) => :joined(shape, @postpone(first, scope), @postpone(second, scope))
@@ -80,6 +81,13 @@ fn Model.call(edit self, function: Size, arguments: [Expr], scope: [Size]) -> Va
   value = @evaluate(program.functions[function].body, thunks)
   @returns.push(Return { function, was_computed: thunks.map(at => @thunks[at] is :computed(_)) })
   value
+}
+
+fn Model.bind(edit self, binder: Binder, expr: Expr, scope: [Size]) -> Size {
+  if not binder.is_marked { return @postpone(expr, scope) }
+  value = @evaluate(expr, scope)
+  @thunks.push(:computed(value))
+  @thunks.size - 1
 }
 
 fn Model.postpone(edit self, expr: Expr, scope: [Size]) -> Size {

@@ -118,9 +118,10 @@ pub fn is_stuck(
     :branch(condition, if_true, if_false) => is_stuck(facts, condition, edit stuck, edit questions)
       or (is_stuck(facts, if_true, edit stuck, edit questions)
         and is_stuck(facts, if_false, edit stuck, edit questions))
-    :bind(_, value, body) => {
+    :bind(binder, value, body) => {
       is_value_stuck = is_stuck(facts, value, edit stuck, edit questions)
-      is_stuck_with([is_value_stuck], facts, body, edit stuck, edit questions)
+      (binder.is_marked and is_value_stuck)
+        or is_stuck_with([is_value_stuck], facts, body, edit stuck, edit questions)
     }
     :split_pair(pair, _, body) => is_stuck(facts, pair, edit stuck, edit questions)
       or is_stuck_with([false, false], facts, body, edit stuck, edit questions)

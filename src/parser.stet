@@ -1,5 +1,5 @@
 // Reads a lazy or an eager program, and resolves its names.
-import ./syntax { Dialect, Expr, Function, FunctionId, Level, Names, Operator, Program }
+import ./syntax { Binder, Dialect, Expr, Function, FunctionId, Level, Names, Operator, Program }
 import ./tokens { SyntaxError, Token }
 
 // Every pass recurses over the tree, so its depth has to be limited for the stack's sake.
@@ -183,11 +183,11 @@ fn Parser.branch(edit self) -> Expr {
 }
 
 fn Parser.bind(edit self) -> Expr {
-  name = @name()
+  binder = @binder([])
   @skip("=")
   value = @expression(:open)
   @skip("in")
-  :bind(name, value, @expression_with([name]))
+  :bind(binder, value, @expression_with([binder.name]))
 }
 
 fn Parser.case_arms(edit self) -> Expr {
@@ -283,6 +283,18 @@ fn Parser.new_name(edit self, taken: [Text]) -> Text {
   name
 }
 
+fn Parser.binder(edit self, taken: [Text]) -> Binder {
+  is_marked = @next().text == "!"
+  if is_marked {
+    marked = @tokens[@at + 1]
+    if @dialect is :eager or marked.kind is not :name { fail @misplaced_mark() }
+    if marked.text == "_" { fail @error_at(@at, "`_` can't be marked") }
+    @at += 1
+  }
+
+  Binder { name: @new_name(taken), is_marked }
+}
+
 fn Parser.next(self) -> read Token { @tokens[@at] }
 
 fn Parser.next_operator(self) -> Operator? {
@@ -304,7 +316,15 @@ fn Parser.skip(edit self, text: Str) {
 }
 
 fn Parser.unexpected(self, expected: Str) -> SyntaxError {
+  if @next().text == "!" { return @misplaced_mark() }
   @error_at(@at, "expected {expected}, but found {@next().description()}")
+}
+
+fn Parser.misplaced_mark(self) -> SyntaxError {
+  @error_at(@at, match @dialect {
+    :lazy => "`!` can only mark a variable's name where it's bound"
+    :eager => "`!` belongs in a lazy program, and not in an eager one"
+  })
 }
 
 fn Parser.error_at(self, at: Size, take message: Text) -> SyntaxError {

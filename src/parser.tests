@@ -1,8 +1,8 @@
 fn body_of(text: Str) -> Expr { parse("fun f(a, b, c) = {text}", :lazy).functions[0].body }
 
-// Returns the message for a lazy program's mistake, after the text where it points.
-fn mistake(source: Str) -> Text {
-  _ = parse(source, :lazy) catch e { return "{source[e.offset..].first_bytes(4)}: {e.message}" }
+// Returns the message for a program's mistake, after the text where it points.
+fn mistake(source: Str, dialect: Dialect = :lazy) -> Text {
+  _ = parse(source, dialect) catch e { return "{source[e.offset..].first_bytes(4)}: {e.message}" }
   "none"
 }
 
@@ -19,7 +19,7 @@ expect body_of("a or not b < 1 and c")
 expect body_of("case a of x :: y -> y | [] -> b") == body_of("case a of | [] -> b | x :: y -> y")
 
 test "a name means its nearest binding, and a `let` doesn't see itself" {
-  expect body_of("let a = a in a") == :bind("a", :variable(0), :variable(3))
+  expect body_of("let a = a in a") == :bind(Binder { name: "a" }, :variable(0), :variable(3))
   expect body_of("case a of (_, b) -> b")
     == :split_pair(:variable(0), Names { first: "_", second: "b" }, :variable(4))
 }
@@ -50,6 +50,31 @@ test "each mistake is named where it is" {
   expect mistake("fun f() = [1 2]") == "2]: expected `,` or `]`, but found `2`"
   expect mistake("fun f() = 1 +") == ": expected an expression, but found the end of the file"
   expect mistake("fun f(x) = case x of [] -> 1") == ": expected `|`, but found the end of the file"
+}
+
+test "a name may be marked where it's bound" {
+  expect body_of("let !t = a in t")
+    == :bind(Binder { name: "t", is_marked: true }, :variable(0), :variable(3))
+  expect body_of("let!t=a in t!=b") == body_of("let ! t = a in t != b")
+}
+
+const misplaced = "`!` can only mark a variable's name where it's bound"
+
+test "any other mark is a mistake, which points at the mark" {
+  expect mistake("fun f() = let !_ = 1 in 2") == "!_ =: `_` can't be marked"
+  expect mistake("fun f() = let !!a = 1 in 2") == "!!a : {misplaced}"
+  expect mistake("fun f() = let a! = 1 in 2") == "! = : {misplaced}"
+  expect mistake("fun f() = let !") == "!: {misplaced}"
+  expect mistake("fun !f() = 1") == "!f(): {misplaced}"
+  expect mistake("fun f(a) = f(!a)") == "!a): {misplaced}"
+  expect mistake("fun f(a) = a!") == "!: {misplaced}"
+}
+
+test "an eager program has no marks" {
+  source = each("fun f() = let !a = 1 in a", "fun f(a) = !a")
+  expect mistake(source, :eager).starts_with("!a")
+  expect mistake(source, :eager)
+    .ends_with(": `!` belongs in a lazy program, and not in an eager one")
 }
 
 test "a tree that's too deep is refused, however it's written" {

@@ -1,5 +1,5 @@
 // Writes a program as text that the parser reads back as the same tree.
-import ./syntax { Constant, Expr, Function, Level, Names, Program }
+import ./syntax { Binder, Constant, Expr, Function, Level, Names, Program }
 
 type Printer { program: read Program, scope: List<Text>, out: Text = "" }
 
@@ -8,6 +8,10 @@ pub fn program_text(program: Program) -> Text {
 }
 
 pub fn heading(function: Function) -> Text { "{function.name}({function.parameters.join(", ")})" }
+
+fn binder_text(binder: Binder) -> Text {
+  if binder.is_marked { "!{binder.name}" } else { binder.name }
+}
 
 pub fn constant_text(constant: Constant) -> Text {
   match constant {
@@ -90,10 +94,10 @@ fn Printer.write(edit self, expr: Expr, indent: Indent) {
       @operand(right, operator.level.tighter())
     }
     :branch(condition, if_true, if_false) => @branch(condition, if_true, if_false, indent)
-    :bind(name, value, body) => {
-      @enclosed("let {name} = ", value, " in")
+    :bind(binder, value, body) => {
+      @enclosed("let {binder_text(binder)} = ", value, " in")
       @separate(indent)
-      @scope.push(name)
+      @scope.push(binder.name)
       @write(body, indent)
       _ = @scope.pop()
     }

@@ -35,9 +35,9 @@ test "only the parentheses that matter are kept" {
 }
 
 test "a printed program reads back unchanged" {
-  dialect = each(Dialect.lazy, :eager)
+  (dialect, has_marks) = each((Dialect.lazy, false), (Dialect.lazy, true), (Dialect.eager, false))
   for seed in 0..500 {
-    program = samples.program(u64(seed), dialect)
+    program = samples.program(u64(seed), dialect, has_marks)
     expect parser.parse(program_text(program), dialect) == program
   }
 }

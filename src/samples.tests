@@ -2,7 +2,7 @@
 // return a value. Errors, wrong types and endless calls are scattered through them, so that
 // evaluating anything too early shows. Their variables share a few names, and so hide each other.
 import random
-import ./syntax { Dialect, Expr, Function, Names, Operator, Program, Slot }
+import ./syntax { Binder, Dialect, Expr, Function, Names, Operator, Program, Slot }
 
 type Sort = number | truth | list(item: Sort) | pair(Sort, Sort)
 
@@ -19,6 +19,7 @@ const messages: List<Text> = ["planted", "", "fun # in", "déjà vu"]
 
 type Maker {
   dialect: Dialect,
+  has_marks: Bool,
   rng: random.Rng,
   sorts: List<Sort> = [],  // A program uses only a few, so that its variables and functions fit.
   signatures: List<Signature> = [],
@@ -27,8 +28,8 @@ type Maker {
 }
 
 // The program's first function is `main`, and takes one number.
-pub fn program(seed: u64, dialect: Dialect = :lazy) -> Program {
-  var maker = Maker { dialect, rng: random.new(seed) }
+pub fn program(seed: u64, dialect: Dialect = :lazy, has_marks: Bool = false) -> Program {
+  var maker = Maker { dialect, has_marks, rng: random.new(seed) }
   maker.sorts = [:number, :truth, :list(maker.new_sort(1)), maker.new_pair(1)]
   for id in 0..2 + maker.rng.below(4) {
     var parameters: List<Variable> = [Variable { name: countdown, sort: :number }]
@@ -61,6 +62,11 @@ fn Maker.sort(edit self) -> Sort {
 fn Maker.variable(edit self, sort: Sort, siblings: [Variable]) -> Variable {
   names = variable_names.filter(name => name == "_" or siblings.all(other => other.name != name))
   Variable { name: names[@rng.below(names.size)], sort }
+}
+
+fn Maker.binder(edit self, variable: Variable) -> Binder {
+  is_marked = @has_marks and variable.name != "_" and @rng.below(3) == 0
+  Binder { name: variable.name, is_marked }
 }
 
 // The variables that an expression can name here.
@@ -96,7 +102,7 @@ fn Maker.expr(edit self, sort: Sort, depth: Int) -> Expr {
     1 | 2 => :branch(@expr(:truth, depth - 1), @expr(sort, depth - 1), @expr(sort, depth - 1))
     3 | 4 => {
       bound = @variable(@sort(), [])
-      :bind(bound.name, @passed(bound.sort, depth - 1), @expr_with([bound], sort, depth - 1))
+      :bind(@binder(bound), @passed(bound.sort, depth - 1), @expr_with([bound], sort, depth - 1))
     }
     5 | 6 => @split(sort, depth - 1)
     7..=9 => @call(sort, depth - 1) else @built(sort, depth - 1)
@@ -212,7 +218,7 @@ fn uses_hiding_name(expr: Expr, scope: [Text]) -> Bool {
   if expr is :variable(slot) { return scope[..slot].has(scope[slot]) }
 
   bound: List<Text> = match expr {
-    :bind(name, _, _) => [name]
+    :bind(binder, _, _) => [binder.name]
     :split_pair(_, names, _) | :split_list(_, _, names, _) => [names.first, names.second]
     else => []
   }

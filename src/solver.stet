@@ -84,9 +84,9 @@ fn Solver.is_stuck(edit self, expr: Expr, group: Group, scope_size: Size) -> Boo
   }
 }
 
-// Finds the facts that it takes to say whether each `let` needs its variable.
+// Finds the facts that it takes to say whether each unmarked `let` needs its variable.
 fn Solver.settle_lets(edit self, expr: Expr, scope_size: Size) {
-  if expr is :bind(_, _, body) {
+  if expr is :bind(binder, _, body) and not binder.is_marked {
     loop {
       _ = @is_stuck(body, [scope_size], scope_size + 1)
       if @due.is_empty() { break }

@@ -33,6 +33,14 @@ test "a `let` needs what its value does, where its variable is used" {
   expect needed("fun f(a, b) = let x = b + 1 in let y = b + 2 in if a then x else y") == "a b"
 }
 
+test "a marked `let` needs what its value does, where it's sure to be reached" {
+  expect needed("fun f(a, b) = let !x = a + 1 in let y = b + 1 in 0") == "a"
+  expect needed("fun f(a, b) = let x = a + 1 in let !y = x in b") == "a b"
+  expect needed("fun f(a, b) = if a then let !x = b in 1 else 2") == "a"
+  expect needed("fun f(a, b) = let x = (let !y = a in 1) in [let !y = b in 1]") == ""
+  expect needed("fun f(a, b) = let !x = (a, b) in 0") == ""
+}
+
 test "a path that doesn't return doesn't count" {
   expect needed("fun f(a, b) = if a then error(\"no\") else b") == "a b"
   expect needed("fun f(a, b) = if a then g() else b  fun g() = g()") == "a b"
@@ -88,8 +96,9 @@ fn all_groups(count: Size) -> List<Group> {
 }
 
 test "asking only what comes up finds as much as asking everything" {
+  has_marks = each(false, true)
   for seed in 0..2_000 {
-    program = samples.program(u64(seed))
+    program = samples.program(u64(seed), :lazy, has_marks)
     exhaustive = Analysis.checked(program, exhaustive_facts(program)) else panic("a fixed point")
     expect translation.translate(analyze(program)) == translation.translate(exhaustive)
   }

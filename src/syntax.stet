@@ -1,10 +1,14 @@
-// The tree of a program. The lazy and the eager language share it, and differ in two ways: only the
-// eager one has `delay` and `force`, and only the lazy one postpones anything without being told.
+// The tree of a program. The lazy and the eager language share it, and differ in three ways: only
+// the eager one has `delay` and `force`, only the lazy one has marks, and only the lazy one
+// postpones anything without being told.
 
 pub type Dialect = lazy | eager
 
 pub data Program { functions: List<Function> }
 pub data Function { name: Text, parameters: List<Text>, body: Expr }
+
+// A name where it's bound. If it has the mark `!`, its value is computed before its scope starts.
+pub data Binder { name: Text, is_marked: Bool = false }
 
 // A variable's position in its scope. The parameters come first, and each `let` or pattern adds its
 // names at the end.
@@ -18,7 +22,7 @@ pub type Expr =
   | variable(Slot)
   | operation(Operator, left: Expr, right: Expr)
   | branch(condition: Expr, if_true: Expr, if_false: Expr)
-  | bind(name: Text, value: Expr, body: Expr)
+  | bind(Binder, value: Expr, body: Expr)
   | join(Shape, first: Expr, second: Expr)
   | split_pair(pair: Expr, names: Names, body: Expr)
   | split_list(list: Expr, if_empty: Expr, names: Names, if_cell: Expr)

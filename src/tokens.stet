@@ -17,7 +17,7 @@ const keywords: List<Text> = [
 // A symbol comes before any shorter one that it starts with.
 const symbols: List<Text> = [
   "->", "::", "==", "!=", "<=", ">=", "<", ">", "=", "+", "-", "*", "/", "%", "(", ")", "[", "]",
-  ",", "|",
+  ",", "|", "!",
 ]
 
 const word_bytes = ascii_set_where(c => c is 'a'..='z' | 'A'..='Z' | '0'..='9' | '_')

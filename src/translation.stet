@@ -8,12 +8,12 @@ import ./meaning {
   returns_lazily, size_of, stays_stuck,
 }
 import ./needs { Analysis, argument_is_needed, variable_is_needed }
-import ./syntax { Expr, Function, FunctionId, Program, Slot }
+import ./syntax { Binder, Expr, Function, FunctionId, Program, Slot }
 
 part proofs/converse, proofs/translation
 
 pub fn translate(analysis: Analysis) -> Program {
-  // Only what the analysis found to be needed is evaluated early, and none of that is delayed.
+  // Only what's marked or found to be needed is evaluated early, and none of that is delayed.
   claim is_translation(analysis, result)
 
   // Whatever a function returns lazily, it returns after translation.
@@ -43,6 +43,8 @@ pub fn translate(analysis: Analysis) -> Program {
   Program { functions }
 }
 
+fn unmarked(binder: Binder) -> Binder { Binder { name: binder.name } }
+
 fn ready_parameters(analysis: Analysis, id: FunctionId) -> List<Bool> {
   claim result == needed_flags(analysis, id, analysis.program.functions[id].parameters.size)
 
@@ -64,11 +66,11 @@ fn now(analysis: Analysis, expr: Expr, edit ready: List<Bool>) -> Expr {
       now(analysis, if_true, edit ready),
       now(analysis, if_false, edit ready),
     )
-    :bind(name, value, body) => {
-      is_needed = analysis.needs_variable(body, ready.size)
+    :bind(binder, value, body) => {
+      is_needed = binder.is_marked or analysis.needs_variable(body, ready.size)
       is_ready = is_needed or is_value(value, ready)
       :bind(
-        name,
+        unmarked(binder),
         passed(analysis, value, is_needed, edit ready),
         now_with([is_ready], analysis, body, edit ready),
       )

@@ -35,6 +35,13 @@ test "what's already a value is passed as it is" {
   expect translated("let a = 1 in y and a") == "let a = 1 in y and a"
 }
 
+test "a marked `let` is evaluated at once, and its uses aren't forced" {
+  is_analyzed = each(false, true)
+  expect translated("let !a = 1 + 2 in first(0, a * a)", is_analyzed)
+    == "let a = 1 + 2 in first(0, delay(a * a))"
+  expect translated("let !a = [1 + 2] in 0", is_analyzed) == "let a = [delay(1 + 2)] in 0"
+}
+
 // Runs a translation from its printed text, as a user would.
 fn run_printed(analysis: Analysis, input: Int) -> Ending {
   eager = translate(analysis)
@@ -108,6 +115,33 @@ fn compare_with_model(program: Program, input: Int) -> Int? {
 
 test "translations agree with a lazy interpreter" (seed: u64, input: u8) {
   _ = compare_with_model(samples.program(seed), input % 6)
+}
+
+test "translations obey marks as a lazy interpreter does" (seed: u64, input: u8) {
+  _ = compare_with_model(samples.program(seed, has_marks: true), input % 6)
+}
+
+fn without_marks(program: Program) -> Program {
+  words = tokens.split(printer.program_text(program)).map(token => token.text)
+  parser.parse(words.filter(word => word != "!").join(" "), :lazy)
+}
+
+test "marks may add work or lose a value, but they never change one" {
+  var with_more_work = 0, with_value_lost = 0
+  for seed in 0..2_000 {
+    program = samples.program(u64(seed), has_marks: true)
+    unmarked_ending = run_printed(solver.analyze(without_marks(program)), 3)
+    :returned(marked) = run_printed(solver.analyze(program), 3) else {
+      if unmarked_ending is :returned(_) { with_value_lost += 1 }
+      continue
+    }
+
+    :returned(plain) = unmarked_ending else panic("only the marks gave it a value")
+    expect plain.value == marked.value
+    if plain.counts.steps < marked.counts.steps { with_more_work += 1 }
+  }
+
+  expect with_more_work > 100 and with_value_lost > 30
 }
 
 test "many of the random programs return a value, and are helped by the analysis" {

@@ -11,7 +11,8 @@ spec fn looks_stuck(facts: Facts, expr: Expr, stuck: [Bool]) -> Bool {
       looks_stuck(facts, left, stuck) or looks_stuck(facts, right, stuck)
     :branch(condition, if_true, if_false) => looks_stuck(facts, condition, stuck)
       or (looks_stuck(facts, if_true, stuck) and looks_stuck(facts, if_false, stuck))
-    :bind(_, value, body) => looks_stuck(facts, body, stuck + [looks_stuck(facts, value, stuck)])
+    :bind(binder, value, body) => (binder.is_marked and looks_stuck(facts, value, stuck))
+      or looks_stuck(facts, body, stuck + [looks_stuck(facts, value, stuck)])
     :split_pair(pair, _, body) =>
       looks_stuck(facts, pair, stuck) or looks_stuck(facts, body, stuck + [false, false])
     :split_list(list, if_empty, _, if_cell) => looks_stuck(facts, list, stuck)

@@ -26,7 +26,7 @@ spec fn needed_flags(analysis: Analysis, id: FunctionId, count: Int) -> [Bool] {
   range_list(0, count).map(slot => analysis.finds_argument_needed(id, slot))
 }
 
-// Says that `code` evaluates `expr`, and evaluates early only what the analysis found to be needed.
+// Says that `code` evaluates `expr`, and evaluates early just what's marked or found to be needed.
 spec fn is_now(analysis: Analysis, code: Expr, expr: Expr, ready: [Bool]) -> Bool {
   decreases (size_of(code), 0)
 
@@ -42,8 +42,8 @@ spec fn is_now(analysis: Analysis, code: Expr, expr: Expr, ready: [Bool]) -> Boo
       and is_now(analysis, a, condition, ready)
       and is_now(analysis, b, if_true, ready)
       and is_now(analysis, c, if_false, ready)
-    :bind(_, value, body) => {
-      is_needed = analysis.finds_variable_needed(body, ready.size)
+    :bind(binder, value, body) => {
+      is_needed = binder.is_marked or analysis.finds_variable_needed(body, ready.size)
       code is :bind(_, a, b)
         and is_passed(analysis, a, value, is_needed, ready)
         and is_now(analysis, b, body, ready + [is_needed or is_known_value(value, ready)])
