@@ -106,6 +106,74 @@ test "report runs `main` wherever it stands, and stops at its limit on calls" wi
   })
 }
 
+test "a marked parameter is needed, and its argument isn't delayed" with scenarios {
+  source = """
+    fun main(n) = nth(n, from(n - n + 1))
+    fun from(start) = fibs(0, start)
+    fun fibs(a, !b) = a :: fibs(b, (a + b) % 1000007)
+    fun nth(n, xs) = case xs of [] -> error("short") | x :: r -> if n == 0 then x else nth(n - 1, r)
+    """
+  expected = """
+    Needs
+      main(n)      needs n
+      from(start)  needs start
+      fibs(a, !b)  needs b
+      nth(n, xs)   needs n, xs
+
+    Eager program
+      fun main(n) = nth(n, from(n - n + 1))
+
+      fun from(start) = fibs(0, start)
+
+      fun fibs(a, b) = a :: delay(fibs(b, (force(a) + b) % 1000007))
+
+      fun nth(n, xs) =
+        case xs of
+        | [] -> error("short")
+        | x :: r ->
+          if n == 0 then force(x)
+          else nth(n - 1, force(r))
+
+    Value
+      498402
+
+    Delays                    without analysis  with analysis
+      written in the program                 4              1
+      created                            2,003          1,001
+      computed                           2,002          1,000
+      most unforced at once                  2              1
+
+    """
+  with_tool(() => {
+    expect run_command("report - 1000", input: source) == CommandResult { stdout: expected }
+  })
+}
+
+test "marked arguments are computed from left to right, before the body" with scenarios {
+  source = """
+    fun main(n) = f(error("first"), 1 / n, error("third"))
+    fun f(a, !b, !c) = a
+    """
+  expected = """
+    Needs
+      main(n)       needs n (it never returns)
+      f(a, !b, !c)  needs a, b, c
+
+    Eager program
+      fun main(n) = f(error("first"), 1 / n, error("third"))
+
+      fun f(a, b, c) = a
+
+    Delays                    without analysis  with analysis
+      written in the program                 1              0
+
+    """
+  with_tool(() => {
+    expect run_command("report - 0", input: source)
+      == CommandResult { ..failure(1, "in `main`: division by zero"), stdout: expected }
+  })
+}
+
 test "what compile prints can be run" with scenarios {
   with_tool(() => {
     analyzed = run_command("compile -", input: sum).stdout

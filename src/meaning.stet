@@ -45,6 +45,12 @@ pub spec fn lazy(program: Program, expr: Expr, scope: [Closure], fuel: Int) -> L
     }
     :call(function, arguments) => {
       if fuel <= 0 or not can_call(program, function, arguments.size) { return :stuck }
+      if any at in 0..arguments.size {
+        is_marked(program, function, at) and lazy(program, arguments[at], scope, fuel) is :stuck
+      } {
+        return :stuck
+      }
+
       lazy(program, program.functions[function].body, all_postponed(arguments, scope), fuel - 1)
     }
     :error(_) | :delay(_) | :force(_) => :stuck
@@ -71,6 +77,12 @@ pub spec fn is_stuck_in_use(program: Program, closure: Closure, fuel: Int) -> Bo
 pub spec fn can_call(program: Program, function: FunctionId, argument_count: Int) -> Bool {
   function < program.functions.size
     and program.functions[function].parameters.size == argument_count
+}
+
+pub spec fn is_marked(program: Program, function: FunctionId, position: Int) -> Bool {
+  function < program.functions.size
+    and 0 <= position < program.functions[function].parameters.size
+    and program.functions[function].parameters[position].is_marked
 }
 
 pub spec fn applied(operator: Operator, left: Constant, right: Constant) -> Constant? {

@@ -75,9 +75,13 @@ fn Model.evaluate(edit self, expr: Expr, scope: [Size]) -> Value {
 
 fn Model.call(edit self, function: Size, arguments: [Expr], scope: [Size]) -> Value {
   program = @program
+  var thunks = List<Size>()
+  for position, parameter in program.functions[function].parameters {
+    thunks.push(@bind(parameter, arguments[position], scope))
+  }
+
   if @calls == max_calls { fail NoValue.too_many_calls }
   @calls += 1
-  thunks = arguments.map(argument => @postpone(argument, scope))
   value = @evaluate(program.functions[function].body, thunks)
   @returns.push(Return { function, was_computed: thunks.map(at => @thunks[at] is :computed(_)) })
   value

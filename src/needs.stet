@@ -1,7 +1,8 @@
 // Says which values a function is sure to need. The question is always asked the same way: suppose
 // that a value were stuck, meaning that it fails or never ends. Would the function be stuck too?
 import ./meaning {
-  Closure, all_postponed, can_call, is_stuck_in_use, lazy, postponed, size_of, stays_stuck,
+  Closure, all_postponed, can_call, is_marked, is_stuck_in_use, lazy, postponed, size_of,
+  stays_stuck,
 }
 import ./syntax { Expr, Function, FunctionId, Program, Slot }
 
@@ -23,7 +24,8 @@ pub data Question { function: FunctionId, group: Group }
 pub type Analysis { pub readonly program: Program, facts: Facts, is_skipped: Bool }
   claim is_fixed_point(@program, @facts)
 
-// Returns none unless each fact follows from its function's body, given the facts about its calls.
+// Returns none unless each fact follows from a mark, or from its function's body given the facts
+// about its calls.
 pub fn Analysis.checked(program: Program, take facts: Facts) -> Analysis? {
   claim if result is some(analysis) { analysis.program == program }
 
@@ -37,11 +39,13 @@ pub fn Analysis.checked(program: Program, take facts: Facts) -> Analysis? {
   Analysis { program, facts, is_skipped: false }
 }
 
-// An analysis that finds nothing, to compare with.
+// An analysis that finds nothing but the marks, to compare with.
 pub fn Analysis.skipped(program: Program) -> Analysis {
   claim result.program == program
   claim every function: FunctionId {
-    every position: Slot { not result.finds_argument_needed(function, position) }
+    every position: Slot {
+      result.finds_argument_needed(function, position) == is_marked(program, function, position)
+    }
   }
 
   claim every body: Expr {
@@ -54,12 +58,14 @@ pub fn Analysis.skipped(program: Program) -> Analysis {
 pub fn Analysis.needs_argument(self, function: FunctionId, position: Slot) -> Bool {
   claim result == @finds_argument_needed(function, position)
 
+  if @program.functions[function].parameters[position].is_marked { return true }
   groups = @facts.get(function) else return false
   groups.any(group => group.all(slot => slot == position))
 }
 
 pub spec fn Analysis.finds_argument_needed(self, function: FunctionId, position: Int) -> Bool {
-  function < @facts.size and any group in @facts[function] { is_only(group, position) }
+  is_marked(@program, function, position)
+    or (function < @facts.size and any group in @facts[function] { is_only(group, position) })
 }
 
 spec fn is_only(group: [Slot], position: Int) -> Bool {
@@ -88,8 +94,14 @@ pub fn Analysis.never_returns(self, function: FunctionId) -> Bool {
 fn follows(facts: Facts, function: Function, group: Group) -> Bool {
   claim result == is_borne_out(facts, function, group)
 
+  if has_mark(function, group) { return true }
   var stuck = flags(group, function.parameters.size), questions = List<Question>()
   is_stuck(facts, function.body, edit stuck, edit questions)
+}
+
+// A call is stuck if a marked argument is, whatever the function's body does.
+pub fn has_mark(function: Function, group: [Slot]) -> Bool {
+  group.any(slot => function.parameters[slot].is_marked)
 }
 
 // Says for each variable in a scope whether it's in the group.

@@ -1,5 +1,7 @@
 // Reads a lazy or an eager program, and resolves its names.
-import ./syntax { Binder, Dialect, Expr, Function, FunctionId, Level, Names, Operator, Program }
+import ./syntax {
+  Binder, Dialect, Expr, Function, FunctionId, Level, Names, Operator, Program, names_of,
+}
 import ./tokens { SyntaxError, Token }
 
 // Every pass recurses over the tree, so its depth has to be limited for the stack's sake.
@@ -44,12 +46,12 @@ fn Parser.declare_functions(edit self) {
   @at = 0
 }
 
-fn Parser.heading(edit self) -> (Text, List<Text>) {
+fn Parser.heading(edit self) -> (Text, List<Binder>) {
   @skip("fun")
   name = @name()
   @skip("(")
-  var parameters = List<Text>()
-  while @has_item(parameters.size, ")") { parameters.push(@new_name(parameters)) }
+  var parameters = List<Binder>()
+  while @has_item(parameters.size, ")") { parameters.push(@binder(parameters)) }
   @skip("=")
   (name, parameters)
 }
@@ -57,7 +59,7 @@ fn Parser.heading(edit self) -> (Text, List<Text>) {
 fn Parser.function(edit self) -> Function {
   start = @at
   (name, parameters) = @heading()
-  @scope = parameters
+  @scope = names_of(parameters)
   limit = max_tree_depth(@dialect)
   too_deep = @error_at(start + 1, "`{name}` is nested more than {limit.with_commas()} levels deep")
   body = @expression(:open) catch TooDeep {} { fail too_deep }
@@ -226,7 +228,7 @@ fn Parser.arm(edit self, names: Names) -> Expr {
 fn Parser.names(edit self, separator: Str) -> Names {
   first = @name()
   @skip(separator)
-  Names { first, second: @new_name([first]) }
+  Names { first, second: @new_name([Binder { name: first }]) }
 }
 
 fn Parser.expression_with(edit self, names: [Text]) -> Expr {
@@ -277,13 +279,16 @@ fn Parser.name(edit self) -> Text {
   @tokens[@at - 1].text
 }
 
-fn Parser.new_name(edit self, taken: [Text]) -> Text {
+fn Parser.new_name(edit self, taken: [Binder]) -> Text {
   name = @name()
-  if name != "_" and taken.has(name) { fail @error_at(@at - 1, "`{name}` is used twice") }
+  if name != "_" and taken.any(other => other.name == name) {
+    fail @error_at(@at - 1, "`{name}` is used twice")
+  }
+
   name
 }
 
-fn Parser.binder(edit self, taken: [Text]) -> Binder {
+fn Parser.binder(edit self, taken: [Binder]) -> Binder {
   is_marked = @next().text == "!"
   if is_marked {
     marked = @tokens[@at + 1]

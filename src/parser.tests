@@ -56,12 +56,16 @@ test "a name may be marked where it's bound" {
   expect body_of("let !t = a in t")
     == :bind(Binder { name: "t", is_marked: true }, :variable(0), :variable(3))
   expect body_of("let!t=a in t!=b") == body_of("let ! t = a in t != b")
+  expect parse("fun f(a, !b) = b", :lazy).functions[0].parameters
+    == [Binder { name: "a" }, Binder { name: "b", is_marked: true }]
+  expect mistake("fun f(!a, !a) = 1") == "a) =: `a` is used twice"
 }
 
 const misplaced = "`!` can only mark a variable's name where it's bound"
 
 test "any other mark is a mistake, which points at the mark" {
   expect mistake("fun f() = let !_ = 1 in 2") == "!_ =: `_` can't be marked"
+  expect mistake("fun f(!_) = 1") == "!_) : `_` can't be marked"
   expect mistake("fun f() = let !!a = 1 in 2") == "!!a : {misplaced}"
   expect mistake("fun f() = let a! = 1 in 2") == "! = : {misplaced}"
   expect mistake("fun f() = let !") == "!: {misplaced}"
@@ -71,7 +75,7 @@ test "any other mark is a mistake, which points at the mark" {
 }
 
 test "an eager program has no marks" {
-  source = each("fun f() = let !a = 1 in a", "fun f(a) = !a")
+  source = each("fun f() = let !a = 1 in a", "fun f(!a) = 1", "fun f(a) = !a")
   expect mistake(source, :eager).starts_with("!a")
   expect mistake(source, :eager)
     .ends_with(": `!` belongs in a lazy program, and not in an eager one")

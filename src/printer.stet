@@ -1,5 +1,5 @@
 // Writes a program as text that the parser reads back as the same tree.
-import ./syntax { Binder, Constant, Expr, Function, Level, Names, Program }
+import ./syntax { Binder, Constant, Expr, Function, Level, Names, Program, names_of }
 
 type Printer { program: read Program, scope: List<Text>, out: Text = "" }
 
@@ -7,7 +7,9 @@ pub fn program_text(program: Program) -> Text {
   program.functions.map(function => function_text(program, function)).join("\n")
 }
 
-pub fn heading(function: Function) -> Text { "{function.name}({function.parameters.join(", ")})" }
+pub fn heading(function: Function) -> Text {
+  "{function.name}({function.parameters.map(binder_text).join(", ")})"
+}
 
 fn binder_text(binder: Binder) -> Text {
   if binder.is_marked { "!{binder.name}" } else { binder.name }
@@ -22,7 +24,7 @@ pub fn constant_text(constant: Constant) -> Text {
 }
 
 fn function_text(program: Program, function: Function) -> Text {
-  var printer = Printer { program, scope: function.parameters }
+  var printer = Printer { program, scope: names_of(function.parameters) }
   printer.out.add("fun {heading(function)} =")
   printer.clause(function.body, 0)
   "{printer.out}\n"

@@ -24,8 +24,8 @@ pub fn needs_table(analysis: Analysis) -> Text {
 
 fn needs_of(analysis: Analysis, id: FunctionId) -> Text {
   var names = List<Text>()
-  for position, name in analysis.program.functions[id].parameters {
-    if analysis.needs_argument(id, position) { names.push(name) }
+  for position, parameter in analysis.program.functions[id].parameters {
+    if analysis.needs_argument(id, position) { names.push(parameter.name) }
   }
 
   needed = if names.is_empty() { "nothing" } else { names.join(", ") }

@@ -2,7 +2,7 @@
 // return a value. Errors, wrong types and endless calls are scattered through them, so that
 // evaluating anything too early shows. Their variables share a few names, and so hide each other.
 import random
-import ./syntax { Binder, Dialect, Expr, Function, Names, Operator, Program, Slot }
+import ./syntax { Binder, Dialect, Expr, Function, Names, Operator, Program, Slot, names_of }
 
 type Sort = number | truth | list(item: Sort) | pair(Sort, Sort)
 
@@ -92,7 +92,7 @@ fn Maker.function(edit self, id: Size) -> Function {
   }
 
   name = if id == 0 { "main" } else { "f{id}" }
-  Function { name, parameters: @scope.map(parameter => parameter.name), body }
+  Function { name, parameters: signature.parameters.map(parameter => @binder(parameter)), body }
 }
 
 fn Maker.expr(edit self, sort: Sort, depth: Int) -> Expr {
@@ -234,6 +234,6 @@ fn uses_hiding_name(expr: Expr, scope: [Text]) -> Bool {
 test "many programs use a name that hides another" {
   programs = List.filled_by(200, seed => program(u64(seed)))
   expect programs.count(sample => {
-    sample.functions.any(function => uses_hiding_name(function.body, function.parameters))
+    sample.functions.any(function => uses_hiding_name(function.body, names_of(function.parameters)))
   }) > 100
 }

@@ -63,6 +63,7 @@ fn Solver.review(edit self, id: FunctionId) {
   program = @program
   function = program.functions[id]
   for group in copy @facts[id] {
+    if needs.has_mark(function, group) { continue }
     if not @is_stuck(function.body, group, function.parameters.size) {
       @facts[id].retain(other => other != group)
       @due.add_all(@callers[id])

@@ -8,8 +8,8 @@ const choose = "fun choose(c, a, b) = if c then a else b"
 fn needed(source: Str) -> Text {
   analysis = analyze(parser.parse(source, :lazy))
   var names = List<Text>()
-  for slot, name in analysis.program.functions[0].parameters {
-    if analysis.needs_argument(0, slot) { names.push(name) }
+  for slot, parameter in analysis.program.functions[0].parameters {
+    if analysis.needs_argument(0, slot) { names.push(parameter.name) }
   }
 
   names.join(" ")
@@ -31,6 +31,14 @@ test "building a pair or a list needs nothing" {
 test "a `let` needs what its value does, where its variable is used" {
   expect needed("fun f(a, b) = let x = a + 1 in let y = b + 1 in x") == "a"
   expect needed("fun f(a, b) = let x = b + 1 in let y = b + 2 in if a then x else y") == "a b"
+}
+
+test "a marked parameter is needed, and so is whatever its argument needs" {
+  expect needed("fun f(a, !b) = 0") == "b"
+  expect needed("fun f(a, b) = g(a + 1, b + 1)  fun g(_, !x) = []") == "b"
+  expect needed("fun f(a, b) = a :: g(b)  fun g(!x) = []") == ""
+  expect needed("fun f(a, b) = g((a, b))  fun g(!x) = []") == ""
+  expect needed("fun f(n, a) = if n == 0 then g(a) else f(n - 1, a + 1)  fun g(!x) = 0") == "n a"
 }
 
 test "a marked `let` needs what its value does, where it's sure to be reached" {
@@ -81,7 +89,8 @@ fn exhaustive_facts(program: Program) -> Facts {
     for id, function in program.functions {
       facts[id].retain(group => {
         var stuck = needs.flags(group, function.parameters.size), questions = List<Question>()
-        needs.is_stuck(before, function.body, edit stuck, edit questions)
+        group.any(slot => function.parameters[slot].is_marked)
+          or needs.is_stuck(before, function.body, edit stuck, edit questions)
       })
     }
 
@@ -109,6 +118,10 @@ test "the check refuses a fact that doesn't follow" {
   expect Analysis.checked(program, [[[0], [1, 2]]]) is not none
   expect Analysis.checked(program, [[[0], [1]]]) is none
   expect Analysis.checked(program, []) is none
+
+  marked = parser.parse("fun f(a, !b) = 0", :lazy)
+  expect Analysis.checked(marked, [[[1], [0, 1]]]) is not none
+  expect Analysis.checked(marked, [[[0]]]) is none
 }
 
 // `f` is stuck if any two of its xs are, and shuffles them into every order. `start` passes `a` for

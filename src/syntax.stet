@@ -5,10 +5,12 @@
 pub type Dialect = lazy | eager
 
 pub data Program { functions: List<Function> }
-pub data Function { name: Text, parameters: List<Text>, body: Expr }
+pub data Function { name: Text, parameters: List<Binder>, body: Expr }
 
 // A name where it's bound. If it has the mark `!`, its value is computed before its scope starts.
 pub data Binder { name: Text, is_marked: Bool = false }
+
+pub fn names_of(binders: [Binder]) -> List<Text> { binders.map(binder => binder.name) }
 
 // A variable's position in its scope. The parameters come first, and each `let` or pattern adds its
 // names at the end.

@@ -37,7 +37,8 @@ pub fn translate(analysis: Analysis) -> Program {
   var functions = List<Function>()
   for id, function in analysis.program.functions {
     var ready = ready_parameters(analysis, id)
-    functions.push(Function { ..function, body: now(analysis, function.body, edit ready) })
+    body = now(analysis, function.body, edit ready)
+    functions.push(Function { ..function, parameters: function.parameters.map(unmarked), body })
   }
 
   Program { functions }

@@ -39,7 +39,9 @@ spec fn flags_of(group: [Slot], scope_size: Int) -> [Bool] {
 }
 
 spec fn is_borne_out(facts: Facts, function: Function, group: [Slot]) -> Bool {
-  looks_stuck(facts, function.body, flags_of(group, function.parameters.size))
+  (any slot in group {
+    slot < function.parameters.size and function.parameters[slot].is_marked
+  }) or looks_stuck(facts, function.body, flags_of(group, function.parameters.size))
 }
 
 spec fn is_fixed_point(program: Program, facts: Facts) -> Bool {

@@ -13,7 +13,7 @@ spec fn is_function_translation(analysis: Analysis, id: Int, output: Function) -
   if not 0 <= id < analysis.program.functions.size { return false }
   source = analysis.program.functions[id]
   output.name == source.name
-    and output.parameters == source.parameters
+    and output.parameters == source.parameters.map(parameter => Binder { name: parameter.name })
     and is_now(
       analysis,
       output.body,
