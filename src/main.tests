@@ -174,6 +174,83 @@ test "marked arguments are computed from left to right, before the body" with sc
   })
 }
 
+test "an arm begins by forcing its marked names" with scenarios {
+  source = """
+    fun main(n) = mean(upto(1, n))
+    fun upto(a, b) = if a > b then [] else a :: upto(a + 1, b)
+    fun mean(xs) = case go(xs, (0, 0)) of (s, c) -> s / c
+    fun go(xs, acc) = case xs of
+      | [] -> acc
+      | x :: r -> case acc of (!s, !c) -> go(r, (s + x, c + 1))
+    """
+  expected = """
+    Needs
+      main(n)      needs n
+      upto(a, b)   needs a, b
+      mean(xs)     needs xs
+      go(xs, acc)  needs xs, acc
+
+    Eager program
+      fun main(n) = mean(upto(1, n))
+
+      fun upto(a, b) =
+        if a > b then []
+        else a :: delay(upto(a + 1, b))
+
+      fun mean(xs) =
+        case go(xs, (0, 0)) of (s, c) -> force(s) / force(c)
+
+      fun go(xs, acc) =
+        case xs of
+        | [] -> acc
+        | x :: r ->
+          case acc of (s, c) ->
+            let s = force(s) in
+            let c = force(c) in
+            go(force(r), (delay(s + force(x)), delay(c + 1)))
+
+    Value
+      500
+
+    Delays                    without analysis  with analysis
+      written in the program                 5              3
+      created                            4,001          3,000
+      computed                           4,001          3,000
+      most unforced at once                  3              3
+
+    """
+  with_tool(() => {
+    expect run_command("report - 1000", input: source) == CommandResult { stdout: expected }
+  })
+}
+
+test "the translation without the analysis obeys marks too" with scenarios {
+  source = """
+    fun f(!a, b) = let !t = a * b in let u = t + 1 in let !v = b in g(u - 1, t - 1, [u + v])
+    fun g(p, !q, xs) = case xs of [] -> p + q | !x :: !r -> f(x + q, g(x, p, r))
+    """
+  expected = """
+    fun f(a, b) =
+      let t = a * force(b) in
+      let u = delay(t + 1) in
+      let v = force(b) in
+      g(delay(force(u) - 1), t - 1, [delay(force(u) + v)])
+
+    fun g(p, q, xs) =
+      case force(xs) of
+      | [] -> force(p) + q
+      | x :: r ->
+        let x = force(x) in
+        let r = force(r) in
+        f(x + q, delay(g(x, force(p), r)))
+
+    """
+  with_tool(() => {
+    expect run_command("compile - --no-analysis", input: source)
+      == CommandResult { stdout: expected }
+  })
+}
+
 test "what compile prints can be run" with scenarios {
   with_tool(() => {
     analyzed = run_command("compile -", input: sum).stdout
@@ -217,6 +294,8 @@ test "a mistake in a program exits with 1" with scenarios {
   with_tool(() => {
     write_file("a.eager", "fun main() =\n  1 + x")
     expect run_command("run a.eager") == failure(1, "a.eager:2:7: there's no variable `x`")
+    write_file("p.lazy", "fun main(n) = case (n, 1) of (!_, b) -> b\n")
+    expect run_command("compile p.lazy") == failure(1, "p.lazy:1:31: `_` can't be marked")
     expect run_command("run -", input: [255]) == failure(1, "- isn't UTF-8")
     expect run_command("run -") == failure(1, "there's no function `main`")
     expect run_command("run -", input: "fun main() = error(\"oh no\")")

@@ -15,6 +15,8 @@ table max_tree_depth(dialect: Dialect) -> Int {
 
 data Signature { id: FunctionId, parameter_count: Size }
 
+data Pattern { first: Binder, second: Binder }
+
 type Parser {
   dialect: Dialect,
   tokens: List<Token>,
@@ -197,22 +199,22 @@ fn Parser.case_arms(edit self) -> Expr {
   @skip("of")
   _ = @eat("|")
   if @eat("(") {
-    names = @names(",")
+    pattern = @pattern(",")
     @skip(")")
-    return :split_pair(subject, names, @arm(names))
+    return :split_pair(subject, pattern.names(), @arm(pattern))
   }
 
   if @next().text == "[" {
     if_empty = @empty_arm()
     @skip("|")
-    names = @names("::")
-    return :split_list(subject, if_empty, names, @arm(names))
+    pattern = @pattern("::")
+    return :split_list(subject, if_empty, pattern.names(), @arm(pattern))
   }
 
-  names = @names("::")
-  if_cell = @arm(names)
+  pattern = @pattern("::")
+  if_cell = @arm(pattern)
   @skip("|")
-  :split_list(subject, @empty_arm(), names, if_cell)
+  :split_list(subject, @empty_arm(), pattern.names(), if_cell)
 }
 
 fn Parser.empty_arm(edit self) -> Expr {
@@ -220,16 +222,26 @@ fn Parser.empty_arm(edit self) -> Expr {
   @expression(:open)
 }
 
-fn Parser.arm(edit self, names: Names) -> Expr {
+// A mark in a pattern is short for a marked `let` that hides the name, so `(!a, b) -> e` is read as
+// `(a, b) -> let !a = a in e`.
+fn Parser.arm(edit self, pattern: Pattern) -> Expr {
   @skip("->")
-  @expression_with([names.first, names.second])
+  parts = [pattern.first, pattern.second]
+  var body = @expression_with(names_of(parts) + names_of(parts.filter(part => part.is_marked)))
+  for index, part in reverse parts {
+    if part.is_marked { body = :bind(part, :variable(@scope.size + index), body) }
+  }
+
+  body
 }
 
-fn Parser.names(edit self, separator: Str) -> Names {
-  first = @name()
+fn Parser.pattern(edit self, separator: Str) -> Pattern {
+  first = @binder([])
   @skip(separator)
-  Names { first, second: @new_name([Binder { name: first }]) }
+  Pattern { first, second: @binder([first]) }
 }
+
+fn Pattern.names(self) -> Names { Names { first: @first.name, second: @second.name } }
 
 fn Parser.expression_with(edit self, names: [Text]) -> Expr {
   outer_size = @scope.size
@@ -279,15 +291,6 @@ fn Parser.name(edit self) -> Text {
   @tokens[@at - 1].text
 }
 
-fn Parser.new_name(edit self, taken: [Binder]) -> Text {
-  name = @name()
-  if name != "_" and taken.any(other => other.name == name) {
-    fail @error_at(@at - 1, "`{name}` is used twice")
-  }
-
-  name
-}
-
 fn Parser.binder(edit self, taken: [Binder]) -> Binder {
   is_marked = @next().text == "!"
   if is_marked {
@@ -297,7 +300,12 @@ fn Parser.binder(edit self, taken: [Binder]) -> Binder {
     @at += 1
   }
 
-  Binder { name: @new_name(taken), is_marked }
+  name = @name()
+  if name != "_" and taken.any(other => other.name == name) {
+    fail @error_at(@at - 1, "`{name}` is used twice")
+  }
+
+  Binder { name, is_marked }
 }
 
 fn Parser.next(self) -> read Token { @tokens[@at] }

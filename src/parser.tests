@@ -61,11 +61,29 @@ test "a name may be marked where it's bound" {
   expect mistake("fun f(!a, !a) = 1") == "a) =: `a` is used twice"
 }
 
+test "a marked name in a pattern is bound again by a marked `let`" {
+  (marked, lets) = each(
+    ("!x, y", "let !x = x in"),
+    ("x, !y", "let !y = y in"),
+    ("!x, !y", "let !x = x in let !y = y in"),
+  )
+  cell = marked.replace(",", " ::")
+  body = "let z = x in [a, x, y, z]"
+  expect body_of("case a of ({marked}) -> {body}") == body_of("case a of (x, y) -> {lets} {body}")
+
+  expected = body_of("case a of [] -> b | x :: y -> {lets} {body}")
+  expect body_of("case a of [] -> b | {cell} -> {body}") == expected
+  expect body_of("case a of {cell} -> {body} | [] -> b") == expected
+}
+
 const misplaced = "`!` can only mark a variable's name where it's bound"
 
 test "any other mark is a mistake, which points at the mark" {
   expect mistake("fun f() = let !_ = 1 in 2") == "!_ =: `_` can't be marked"
   expect mistake("fun f(!_) = 1") == "!_) : `_` can't be marked"
+  expect mistake("fun f(a) = case a of (b, !_) -> b") == "!_) : `_` can't be marked"
+  expect mistake("fun f(a) = case a of !(b, c) -> b") == "!(b,: {misplaced}"
+  expect mistake("fun f(a) = case a of b :: c -> b | ![] -> 0") == "![] : {misplaced}"
   expect mistake("fun f() = let !!a = 1 in 2") == "!!a : {misplaced}"
   expect mistake("fun f() = let a! = 1 in 2") == "! = : {misplaced}"
   expect mistake("fun f() = let !") == "!: {misplaced}"
@@ -75,7 +93,12 @@ test "any other mark is a mistake, which points at the mark" {
 }
 
 test "an eager program has no marks" {
-  source = each("fun f() = let !a = 1 in a", "fun f(!a) = 1", "fun f(a) = !a")
+  source = each(
+    "fun f() = let !a = 1 in a",
+    "fun f(!a) = 1",
+    "fun f(b) = case b of (!a, _) -> a",
+    "fun f(a) = !a",
+  )
   expect mistake(source, :eager).starts_with("!a")
   expect mistake(source, :eager)
     .ends_with(": `!` belongs in a lazy program, and not in an eager one")
@@ -87,6 +110,13 @@ test "a tree that's too deep is refused, however it's written" {
   expect mistake("fun f() = 1{" + 1".repeat(2_000)}") == refusal
   expect mistake("fun f() = [1{", 1".repeat(100_000)}]") == refusal
   expect mistake("fun f() = {"(".repeat(100_000)}") == refusal
+}
+
+test "each mark in a pattern is a level of nesting" {
+  arms = "case a of (!b, !c) -> ".repeat(666)
+  expect mistake("fun f(a) = {arms}case a of (b, c) -> b") == "none"
+  expect mistake("fun f(a) = {arms}case a of (!b, c) -> b")
+    == "f(a): `f` is nested more than 2,000 levels deep"
 }
 
 test "an eager program may be twice as deep, with parentheses at every level" {

@@ -138,9 +138,24 @@ fn Maker.split(edit self, sort: Sort, depth: Int) -> Expr {
   second = @variable(second_sort, [first])
   names = Names { first: first.name, second: second.name }
   subject = @expr(whole, depth)
-  body = @expr_with([first, second], sort, depth)
+  body = @arm([first, second], sort, depth)
   if whole is :pair(_, _) { return :split_pair(subject, names, body) }
   :split_list(subject, @expr(sort, depth), names, body)
+}
+
+// Each marked name in a pattern is bound again, as the parser does it.
+fn Maker.arm(edit self, parts: [Variable], sort: Sort, depth: Int) -> Expr {
+  marked = [0, 1].filter(index => @binder(parts[index]).is_marked)
+  var body = @expr_with(parts + marked.map(index => parts[index]), sort, depth)
+  for index in reverse marked {
+    body = :bind(
+      Binder { name: parts[index].name, is_marked: true },
+      :variable(@scope.size + index),
+      body,
+    )
+  }
+
+  body
 }
 
 fn parts_of(whole: Sort) -> (Sort, Sort) {

@@ -55,6 +55,7 @@ const walks = """
   fun f(c, xs, ys) = if c then sum(xs, 0) + 1 else sum(ys, 0)
   fun upto(a, b) = if a > b then [] else a :: upto(a + 1, b)
   fun sum(xs, t) = case xs of [] -> t | x :: r -> sum(r, t + x)
+  fun mean(xs, acc) = case acc of (!s, !c) -> case xs of [] -> s / c | x :: r -> mean(r, (s + x, c + 1))
   """
 
 // Returns the most cells that are in use at once, when `main` has this body and is given `n`.
@@ -75,6 +76,10 @@ test "a list that's walked once takes no more memory when it's long, whether or 
     "let xs = upto(1, n) in f(n > 0, xs, xs)",
   )
   expect most_kept(body, 200) == most_kept(body, 5)
+}
+
+test "a pair that's carried along takes no more memory on a long walk, once its parts are marked" {
+  expect most_kept("mean(upto(1, n), (0, 0))", 200) == most_kept("mean(upto(1, n), (0, 0))", 5)
 }
 
 // Checks every rule on one program. Returns the delays that the analysis saved, or none if

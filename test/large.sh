@@ -32,6 +32,8 @@ expect_deepest 'let x = ' 7 ' in x' 1999 7
 expect_deepest 'let x = id(1) in ' x '' 1998 1
 expect_deepest 'if false then 0 else ' 7 '' 1999 7
 expect_deepest 'case (1, 2) of (a, b) -> ' b '' 1998 2
+expect_deepest 'let !x = id(1) in ' x '' 1998 1
+expect_deepest 'case (1, id(2)) of (!a, !b) -> ' b '' 666 2
 expect_deepest 'id(1) :: ' '[]' '' 1998 "[$(repeat '1, ' 1997)1]"
 
 # An eager program may be twice as deep, and the parser's own limit comes before the stack's.
