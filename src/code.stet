@@ -1,7 +1,7 @@
 // Turns an eager program into instructions for the machine. They work on a stack of values, where
 // each running function or delay has a frame that starts with its arguments or captured variables.
 import ./liveness { Arms, Liveness, VariableId }
-import ./syntax { Constant, Expr, FunctionId, Operator, Program, Shape, Slot }
+import ./syntax { Constant, DelayId, Expr, FunctionId, Operator, Program, Shape, Slot }
 
 pub type Instruction =
   | push(Constant)
@@ -11,18 +11,22 @@ pub type Instruction =
   | jump_unless(to: Size)
   | join(Shape)
   | split_pair
-  | split_list(if_empty: Size)
+  | split_list(if_cell: Size)
   | unbind(count: Size)  // removes the values that are under the top one
   | call(FunctionId, arguments: Size)
   | tail_call(FunctionId, arguments: Size)
   | leave
-  | delay(captured: Size, end: Size)  // the delay's own code follows, as far as `end`
+  | delay(DelayId)
   | force
   | error(message: Size)
+
+// A delay's own code follows the instruction that makes it, from `entry` as far as `end`.
+pub data Delay { captured: Size, entry: Size, end: Size }
 
 pub data Code {
   instructions: List<Instruction> = [],
   entries: List<Size> = [],  // where each function starts
+  delays: List<Delay> = [],
   messages: List<Text> = [],
   liveness: Liveness = Liveness(),
 }
@@ -52,7 +56,8 @@ pub fn Code.function_at(self, position: Size) -> FunctionId {
   @entries.find_last_where(entry => entry <= position) else panic("all code is in a function")
 }
 
-// Adds code that pushes the expression's value.
+// Adds code that pushes the expression's value. Its parts are added in the order that they're
+// written, which gives each delay its id.
 fn Code.add(edit self, expr: Expr, edit frame: Frame, position: Position) {
   height = frame.height
   var is_on_top = true  // Otherwise each path has ended with a call or an expression in `position`.
@@ -68,7 +73,7 @@ fn Code.add(edit self, expr: Expr, edit frame: Frame, position: Position) {
       test = @add_subject(condition, edit frame)
       @add(if_true, edit frame, position)
       frame.height = height
-      @instructions[test] = :jump_unless(@add_alternative(test, if_false, edit frame, position))
+      @instructions[test] = :jump_unless(@add_alternative(test, 0, if_false, edit frame, position))
       is_on_top = false
     }
     :bind(_, value, body) => {
@@ -90,9 +95,9 @@ fn Code.add(edit self, expr: Expr, edit frame: Frame, position: Position) {
     }
     :split_list(list, if_empty, _, if_cell) => {
       test = @add_subject(list, edit frame)
-      @add_with(2, if_cell, edit frame, position)
+      @add(if_empty, edit frame, position)
       frame.height = height
-      @instructions[test] = :split_list(@add_alternative(test, if_empty, edit frame, position))
+      @instructions[test] = :split_list(@add_alternative(test, 2, if_cell, edit frame, position))
       is_on_top = false
     }
     :call(function, arguments) => {
@@ -127,12 +132,13 @@ fn Code.add_subject(edit self, subject: Expr, edit frame: Frame) -> Size {
 fn Code.add_alternative(
   edit self,
   test: Size,
+  new_variables: Size,
   expr: Expr,
   edit frame: Frame,
   position: Position,
 ) -> Size {
   jump = @reserve()
-  @add(expr, edit frame, position)
+  @add_with(new_variables, expr, edit frame, position)
   @instructions[jump] = :jump(@instructions.size)
   @liveness.note_arms(Arms { first: test + 1, second: jump + 1, end: @instructions.size })
   jump + 1
@@ -147,7 +153,7 @@ fn Code.add_with(edit self, count: Size, body: Expr, edit frame: Frame, position
 
   frame.height += count
   @add(body, edit frame, position)
-  if position is :inner { @emit(:unbind(count)) }
+  if position is :inner and count > 0 { @emit(:unbind(count)) }
   frame.variables.truncate(frame.variables.size - count)
   @liveness.innermost = outer
 }
@@ -157,7 +163,9 @@ fn Code.add_delay(edit self, body: Expr, outer: Frame) {
   var used = Set<Slot>()
   add_variables(body, outer.variables.size, edit used)
   for slot in used { @add_load(slot, outer) }
-  start = @reserve()
+  id = @delays.size
+  @emit(:delay(id))
+  @delays.push(Delay { captured: used.size, entry: @instructions.size, end: 0 })
 
   innermost = replace(edit @liveness.innermost, none)
   var frame = Frame { variables: List.filled(outer.variables.size, none), height: 0 }
@@ -168,7 +176,7 @@ fn Code.add_delay(edit self, body: Expr, outer: Frame) {
 
   @add(body, edit frame, :tail)
   @liveness.innermost = innermost
-  @instructions[start] = :delay(used.size, @instructions.size)
+  @delays[id].end = @instructions.size
 }
 
 fn add_variables(expr: Expr, scope_size: Size, edit used: Set<Slot>) {

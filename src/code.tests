@@ -15,7 +15,9 @@ test "a variable is found above the values that are waiting for it" {
 
 test "a delay captures only what it uses" {
   expect instructions("fun f(x, y) = delay(y * y)")
-    == [:load(1), :delay(1, 6), :load(0), :load(0), :operate(:multiply), :leave, :leave]
+    == [:load(1), :delay(0), :load(0), :load(0), :operate(:multiply), :leave, :leave]
+  expect compile(parser.parse("fun f(x, y) = delay(y * y)", :eager)).delays
+    == [Delay { captured: 1, entry: 2, end: 6 }]
 }
 
 // For each call of `g` in the code, the offsets of the variables that nothing after it uses.
@@ -40,7 +42,7 @@ test "a variable is dead once what's left of its function doesn't mention it" {
 
 test "an arm that may still be taken counts, and one that was passed over doesn't" {
   expect dead_at_calls("if g() then g() + x else g() + y") == [[], [1], [0]]
-  expect dead_at_calls("case g() of [] -> g() + x | a :: _ -> g() + a + y") == [[], [0, 3], [1]]
+  expect dead_at_calls("case g() of [] -> g() + x | a :: _ -> g() + a + y") == [[], [1], [0, 3]]
   expect dead_at_calls("(if 1 then (if 2 then g() else x) else g() + x) + y") == [[0], []]
   expect dead_at_calls("if 1 then g() + x else if 2 then g() + y else g() + x") == [[1], [0], [1]]
 }

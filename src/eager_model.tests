@@ -1,17 +1,19 @@
 // A plain interpreter for eager programs, to compare the machine and its counts with. It walks the
 // tree, and has no instructions or frames. It frees nothing, but before it makes a pair, a list
 // cell or a delay, it counts those that what's left to run can reach.
+import ./heap { Tally }
 import ./machine { Counts, Run }
 import ./model { NoValue, is_step, max_calls, operate }
-import ./syntax { Constant, Expr, Program, Shape }
+import ./syntax { Constant, DelayId, Expr, Program, Shape }
 
 type Value = constant(Constant) | joined(Shape, first: Size, second: Size) | delay(Size)
-type Delay = unforced(Expr, scope: List<Value>) | running | done(Value)
+type Delay = unforced(Expr, DelayId, scope: List<Value>) | running | done(Value)
 
 type Model {
   program: read Program,
   parts: List<Value> = [],
   delays: List<Delay> = [],
+  tallies: List<Tally>,
   calls: Size = 0,
   steps: Size = 0,
   most_unforced: Int = 0,
@@ -45,8 +47,12 @@ fn reason_in(message: Str) -> NoValue {
 }
 
 fn run(program: Program, input: Int) -> Run {
-  var model = Model { program }
-  result = model.evaluate(program.functions[0].body, [:constant(:number(input))])
+  var model = Model {
+    program,
+    tallies: List.filled(delays_before(program, program.functions.size), Tally {}),
+  }
+
+  result = model.evaluate(program.functions[0].body, 0, [:constant(:number(input))])
   value = model.show(result)
   Run { value, counts: model.counts(), cells_kept: model.cells_kept }
 }
@@ -58,45 +64,70 @@ fn Model.counts(self) -> Counts {
     delays_created: @delays.size,
     delays_computed: @delays.count(delay => delay is :done(_)),
     most_unforced: @most_unforced,
+    tallies: @tallies,
   }
 }
 
-fn Model.evaluate(edit self, expr: Expr, scope: [Value]) -> Value {
+fn delays_in(expr: Expr) -> Size {
+  var count = if expr is :delay(_) { 1 } else { 0 }
+  expr.each_child((child, _) => count += delays_in(child))
+  count
+}
+
+fn delays_before(program: Program, function: Size) -> Size {
+  program.functions[..function].sum(earlier => delays_in(earlier.body))
+}
+
+// How many delays are written before each of the expression's children.
+fn child_ids(expr: Expr, id: DelayId) -> List<DelayId> {
+  var ids = List<DelayId>(), next = id
+  expr.each_child((child, _) => {
+    ids.push(next)
+    next += delays_in(child)
+  })
+
+  ids
+}
+
+// `id` is how many delays are written before the expression.
+fn Model.evaluate(edit self, expr: Expr, id: DelayId, scope: [Value]) -> Value {
+  ids = child_ids(expr, id)
   if is_step(expr) { @steps += 1 }
   match expr {
     :constant(constant) => :constant(constant)
     :variable(slot) => scope[slot]
     :operation(operator, left, right) => {
-      operands = @evaluate_both(left, right, scope)
+      operands = @evaluate_both(left, right, ids, scope)
       (:constant(:number(a)), :constant(:number(b))) = operands else fail NoValue.wrong_kind
       :constant(operate(operator, a, b))
     }
     :branch(condition, if_true, if_false) => {
       later = mentioned(if_true, scope) + mentioned(if_false, scope)
       :constant(:truth(truth)) =
-        @evaluate_holding(later, condition, scope) else fail NoValue.wrong_kind
-      if truth { @evaluate(if_true, scope) } else { @evaluate(if_false, scope) }
+        @evaluate_holding(later, condition, ids[0], scope) else fail NoValue.wrong_kind
+      if truth { @evaluate(if_true, ids[1], scope) } else { @evaluate(if_false, ids[2], scope) }
     }
     :bind(_, value, body) => {
-      bound = @evaluate_holding(mentioned(body, scope), value, scope)
-      @evaluate(body, scope + [bound])
+      bound = @evaluate_holding(mentioned(body, scope), value, ids[0], scope)
+      @evaluate(body, ids[1], scope + [bound])
     }
     :join(shape, first, second) => {
-      (first_part, second_part) = @evaluate_both(first, second, scope)
+      (first_part, second_part) = @evaluate_both(first, second, ids, scope)
       @count_kept([first_part, second_part])
       @parts.extend([first_part, second_part])
       :joined(shape, @parts.size - 2, @parts.size - 1)
     }
     :split_pair(pair, _, body) => {
       :joined(:pair, first, second) =
-        @evaluate_holding(mentioned(body, scope), pair, scope) else fail NoValue.wrong_kind
-      @evaluate(body, scope + [@parts[first], @parts[second]])
+        @evaluate_holding(mentioned(body, scope), pair, ids[0], scope) else fail NoValue.wrong_kind
+      @evaluate(body, ids[1], scope + [@parts[first], @parts[second]])
     }
     :split_list(list, if_empty, _, if_cell) => {
       later = mentioned(if_empty, scope) + mentioned(if_cell, scope)
-      match @evaluate_holding(later, list, scope) {
-        :constant(:empty) => @evaluate(if_empty, scope)
-        :joined(:cell, item, rest) => @evaluate(if_cell, scope + [@parts[item], @parts[rest]])
+      match @evaluate_holding(later, list, ids[0], scope) {
+        :constant(:empty) => @evaluate(if_empty, ids[1], scope)
+        :joined(:cell, item, rest) =>
+          @evaluate(if_cell, ids[2], scope + [@parts[item], @parts[rest]])
         else => fail NoValue.wrong_kind
       }
     }
@@ -105,32 +136,47 @@ fn Model.evaluate(edit self, expr: Expr, scope: [Value]) -> Value {
       var values = List<Value>()
       for at, argument in arguments {
         later = arguments[at + 1..].flat_map(other => mentioned(other, scope))
-        values.push(@evaluate_holding(values + later, argument, scope))
+        values.push(@evaluate_holding(values + later, argument, ids[at], scope))
       }
 
       if @calls == max_calls { fail NoValue.too_many_calls }
       @calls += 1
-      @evaluate(program.functions[function].body, values)
+      @evaluate(program.functions[function].body, delays_before(program, function), values)
     }
     :error(message) => fail NoValue.error(message)
     :delay(work) => {
       @count_kept(mentioned(work, scope))
-      @delays.push(:unforced(work, scope))
-      @most_unforced = max(@most_unforced, @delays.count(delay => delay is :unforced(_, _)))
+      @delays.push(:unforced(work, id, scope))
+      @most_unforced = max(@most_unforced, @delays.count(delay => delay is :unforced(_, _, _)))
+      unforced = @delays.count(delay => delay is :unforced(_, other, _) and other == id)
+      @tallies[id].created += 1
+      @tallies[id].most_unforced = max(@tallies[id].most_unforced, unforced)
       :delay(@delays.size - 1)
     }
-    :force(inner) => @force(@evaluate(inner, scope))
+    :force(inner) => @force(@evaluate(inner, ids[0], scope))
   }
 }
 
-fn Model.evaluate_both(edit self, first: Expr, second: Expr, scope: [Value]) -> (Value, Value) {
-  value = @evaluate_holding(mentioned(second, scope), first, scope)
-  (value, @evaluate_holding([value], second, scope))
+fn Model.evaluate_both(
+  edit self,
+  first: Expr,
+  second: Expr,
+  ids: [DelayId],
+  scope: [Value],
+) -> (Value, Value) {
+  value = @evaluate_holding(mentioned(second, scope), first, ids[0], scope)
+  (value, @evaluate_holding([value], second, ids[1], scope))
 }
 
-fn Model.evaluate_holding(edit self, values: [Value], expr: Expr, scope: [Value]) -> Value {
+fn Model.evaluate_holding(
+  edit self,
+  values: [Value],
+  expr: Expr,
+  id: DelayId,
+  scope: [Value],
+) -> Value {
   @held.extend(values)
-  value = @evaluate(expr, scope)
+  value = @evaluate(expr, id, scope)
   @held.truncate(@held.size - values.size)
   value
 }
@@ -151,7 +197,7 @@ fn Model.count_kept(edit self, contents: [Value]) {
     if value is :joined(_, first, second) { pending.extend([@parts[first], @parts[second]]) }
     if value is :delay(index) {
       match @delays[index] {
-        :unforced(work, scope) => pending.append(mentioned(work, scope))
+        :unforced(work, _, scope) => pending.append(mentioned(work, scope))
         :running => {}
         :done(computed) => pending.push(computed)
       }
@@ -164,7 +210,10 @@ fn Model.count_kept(edit self, contents: [Value]) {
 fn Model.force(edit self, value: Value) -> Value {
   :delay(index) = value else return value
   computed = match replace(edit @delays[index], :running) {
-    :unforced(work, scope) => @evaluate_holding([value], work, scope)
+    :unforced(work, id, scope) => {
+      @tallies[id].computed += 1
+      @evaluate_holding([value], work, id + 1, scope)
+    }
     :done(computed) => computed
     :running => panic("a delay can't refer to itself")
   }

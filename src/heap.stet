@@ -1,6 +1,6 @@
 // Where a running program keeps its pairs, list cells and delays. This is the only module that can
 // hand out a delay's work, and it hands it out once.
-import ./syntax { Constant, Shape }
+import ./syntax { Constant, DelayId, Shape }
 
 part proofs/heap
 
@@ -9,8 +9,8 @@ pub type Address = Size
 // `forgotten` takes the place of a variable's value once nothing will use it.
 pub type Value = constant(Constant) | joined(Shape, Address) | delay(Address) | forgotten
 
-// What a delay has postponed: where its code starts, and the variables that the code uses.
-pub data Work { entry: Size, captured: List<Value> }
+// What a delay has postponed: which of the program's delays it is, and the variables that it uses.
+pub data Work { id: DelayId, captured: List<Value> }
 
 // What forcing a delay finds.
 pub type Forced = computed(Value) | postponed(Work)
@@ -18,6 +18,9 @@ pub type Forced = computed(Value) | postponed(Work)
 // A delay goes from waiting to running to done, and never back. Its serial number tells it from
 // every other delay of the run.
 type Cell = free | parts(Value, Value) | waiting(serial: Size, Work) | running | done(Value)
+
+// The counts for all the delays that were made from one that's written in the program.
+pub data Tally { created: Size = 0, computed: Size = 0, most_unforced: Int = 0 }
 
 // The fewest allocations between two collections.
 const min_allowance = 10_000
@@ -29,6 +32,7 @@ pub type Heap {
   pub readonly delays_created: Size = 0,
   pub readonly delays_started: Size = 0,
   pub readonly most_unforced: Int = 0,
+  pub readonly tallies: List<Tally>,  // for each DelayId
   started: ProofOnly<List<Size>> = proof_only([]),
 }
   // No delay is started twice.
@@ -43,6 +47,10 @@ pub type Heap {
     }
   }
   claim @delays_started == @started.size
+
+  // The tallies add up to the run's counts.
+  claim @tallies.sum(tally => tally.created) == @delays_created
+  claim @tallies.sum(tally => tally.computed) == @delays_started
 
   // A computed delay keeps its value until it's collected.
   claim every method {
@@ -153,7 +161,9 @@ pub spec fn Heap.grows_in_proportion(self, earlier: Heap, searched: Int) -> Bool
   @size_when_due() <= max(earlier.cells.size, 2 * @in_use() + searched + min_allowance)
 }
 
-pub fn Heap.new() -> Heap { Heap {} }
+pub fn Heap.new(delays_written: Size) -> Heap {
+  Heap { tallies: List.filled(delays_written, Tally {}) }
+}
 
 // Returns the address of a free cell, for the caller to fill.
 fn Heap.allocate(edit self) -> Address {
@@ -187,6 +197,9 @@ pub fn Heap.delay(edit self, take work: Work) -> Value {
   claim result is :delay(at) and @cells[at] == :waiting(old @delays_created, old work)
 
   address = @allocate()
+  edit tally = @tallies[work.id]
+  tally.created += 1
+  tally.most_unforced = max(tally.most_unforced, tally.created - tally.computed)
   @cells[address] = :waiting(@delays_created, work)
   @delays_created += 1
   @most_unforced = max(@most_unforced, @delays_created - @delays_started)
@@ -210,6 +223,7 @@ pub fn Heap.force(edit self, address: Address) -> Forced {
   :waiting(serial, work) = replace(edit @cells[address], :running) else panic("it isn't waiting")
   @started = proof_only(@started + [serial])
   @delays_started += 1
+  @tallies[work.id].computed += 1
   :postponed(work)
 }
 
@@ -292,19 +306,19 @@ fn reached(cells: [Cell], take pending: List<Value>) -> List<Bool> {
 }
 
 test "a collection keeps what the roots lead to, and the rest is used again" {
-  var heap = Heap()
+  var heap = Heap(1)
   nothing = Value.constant(:empty)
   _ = heap.join(:pair, nothing, nothing)
   kept = heap.join(:cell, :constant(:number(1)), nothing)
-  root = heap.delay(Work { entry: 0, captured: [kept] })
+  root = heap.delay(Work { id: 0, captured: [kept] })
   heap.collect([root], 1)
   expect heap.parts(1) == (:constant(:number(1)), nothing)
   expect heap.join(:pair, root, root) == :joined(:pair, 0)
 }
 
 test "a delay gives its work once, and then its value" {
-  var heap = Heap()
-  work = Work { entry: 7, captured: [:constant(:empty)] }
+  var heap = Heap(2)
+  work = Work { id: 1, captured: [:constant(:empty)] }
   :delay(address) = heap.delay(work) else panic("it's a delay")
   _ = heap.delay(work)
   expect heap.force(address) == :postponed(work)
@@ -313,10 +327,11 @@ test "a delay gives its work once, and then its value" {
 
   _ = heap.delay(work)
   expect (heap.delays_created, heap.delays_started, heap.most_unforced) == (3, 1, 2)
+  expect heap.tallies == [Tally {}, Tally { created: 3, computed: 1, most_unforced: 2 }]
 }
 
 test "the heap stops growing when only garbage is made, though there are roots" {
-  var heap = Heap(), sizes = List<Size>()
+  var heap = Heap(0), sizes = List<Size>()
   nothing = Value.constant(:empty)
   for _ in 0..10 {
     while not heap.is_collection_due() { _ = heap.join(:pair, nothing, nothing) }

@@ -1,9 +1,9 @@
 // Runs an eager program. Its stack is a list, so a chain of a million delays can be forced.
 import ./arithmetic
 import ./code { Code, Instruction }
-import ./heap { Address, Heap, Value, Work }
+import ./heap { Address, Heap, Tally, Value, Work }
 import ./printer
-import ./syntax { FunctionId, Operator, Program, Shape }
+import ./syntax { DelayId, FunctionId, Operator, Program, Shape }
 
 pub data Options {
   max_calls: Int? = none,
@@ -21,7 +21,8 @@ pub data Counts {
   steps: Size,  // operators, `if`s and `case`s. Tests use this to see work being done twice.
   delays_created: Size,
   delays_computed: Size,
-  most_unforced: Int,  // the most delays, at one time, that had been created and not yet forced
+  most_unforced: Int,    // the most delays, at one time, that had been created and not yet forced
+  tallies: List<Tally>,  // the last three for each DelayId
 }
 
 pub data RunError { message: Text }
@@ -39,7 +40,7 @@ type Piece = text(Text) | value(Value) | rest_of_list(Value)
 type Machine {
   code: Code,
   options: Options,
-  heap: Heap = Heap(),
+  heap: Heap,
   stack: List<Value> = [],
   callers: List<Caller> = [],
   position: Size = 0,  // the next instruction
@@ -77,7 +78,7 @@ pub fn run(program: Program, function: FunctionId, inputs: [Int], options: Optio
     }
   }
 
-  var machine = Machine { code: code.compile(program), options }
+  var machine = Machine(program, options)
   for input in inputs { machine.stack.push(:constant(:number(input))) }
   machine.push_frame(inputs.size, none)
   machine.position = machine.code.entries[function]
@@ -89,6 +90,12 @@ pub fn run(program: Program, function: FunctionId, inputs: [Int], options: Optio
   }
 
   Run { value, counts: machine.counts(), cells_kept: machine.cells_kept }
+}
+
+fn Machine.new(program: Program, options: Options) -> Machine {
+  compiled = code.compile(program)
+  heap = Heap(compiled.delays.size)
+  Machine { code: compiled, options, heap }
 }
 
 // Names the function whose code failed, unless it was printing that did.
@@ -105,6 +112,7 @@ fn Machine.counts(self) -> Counts {
     delays_created: @heap.delays_created,
     delays_computed: @heap.delays_started,
     most_unforced: @heap.most_unforced,
+    tallies: @heap.tallies,
   }
 }
 
@@ -143,9 +151,12 @@ inline fn Machine.step(edit self, instruction: Instruction) {
       :joined(:pair, address) => @push_parts(address)
       other => fail mismatch("a pair", other)
     }
-    :split_list(if_empty) => match @inspect() {
-      :joined(:cell, address) => @push_parts(address)
-      :constant(:empty) => @position = if_empty
+    :split_list(if_cell) => match @inspect() {
+      :constant(:empty) => {}
+      :joined(:cell, address) => {
+        @push_parts(address)
+        @position = if_cell
+      }
       other => fail mismatch("a list", other)
     }
     :unbind(count) => @stack.remove_range(@stack.size - 1 - count, @stack.size - 1)
@@ -160,7 +171,7 @@ inline fn Machine.step(edit self, instruction: Instruction) {
       @position = @code.entries[function]
     }
     :leave => @leave()
-    :delay(captured, end) => @delay(captured, end)
+    :delay(id) => @delay(id)
     :force => @force(@pop())
     :error(message) => fail RunError { message: @code.messages[message] }
   }
@@ -291,16 +302,17 @@ fn Machine.leave(edit self) {
   @base = caller.base
 }
 
-fn Machine.delay(edit self, captured: Size, end: Size) {
+fn Machine.delay(edit self, id: DelayId) {
   @make_room()
-  work = Work { entry: @position, captured: @stack.split_off(@stack.size - captured) }
+  code.Delay { captured, end, .. } = @code.delays[id]
+  work = Work { id, captured: @stack.split_off(@stack.size - captured) }
   @stack.push(@heap.delay(work))
   @position = end
 }
 
 // Pushes what a delay holds, or else starts the frame that will. Any other value is its own result,
 // which is why a constant can be passed where a delay might be.
-fn Machine.force(edit self, value: Value) {
+inline fn Machine.force(edit self, value: Value) {
   proved require @heap.holds(value)
 
   // A delay that has been computed gives its value, and nothing is run.
@@ -313,7 +325,7 @@ fn Machine.force(edit self, value: Value) {
     @callers == old @callers + [Caller { position: old @position, base: old @base, delay: address }]
       and @stack == old @stack + work.captured
       and @base == (old @stack).size
-      and @position == work.entry
+      and @position == @code.delays[work.id].entry
   }
 
   :delay(address) = value else return @stack.push(value)
@@ -322,7 +334,7 @@ fn Machine.force(edit self, value: Value) {
     :postponed(work) => {
       @stack.extend(work.captured)
       @push_frame(work.captured.size, address)
-      @position = work.entry
+      @position = @code.delays[work.id].entry
     }
   }
 }

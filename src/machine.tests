@@ -39,8 +39,25 @@ test "a wrong value is an error" {
 test "a delay is computed once, however often it's forced" {
   result = ran("fun f() = let x = delay(g()) in (force(x) + force(x), x) fun g() = 21")
   expect result.value == "(42, 21)"
-  expect result.counts
-    == Counts { calls: 1, steps: 1, delays_created: 1, delays_computed: 1, most_unforced: 1 }
+  expect result.counts == Counts {
+    calls: 1,
+    steps: 1,
+    delays_created: 1,
+    delays_computed: 1,
+    most_unforced: 1,
+    tallies: [Tally { created: 1, computed: 1, most_unforced: 1 }],
+  }
+}
+
+test "each delay that's written has its own counts, in the order that they're written" {
+  result = ran("""
+    fun f() = g([1, 2, 3], delay(0))
+    fun g(xs, t) = case xs of
+      | [] -> force(delay(let _ = delay(1) in force(t)))
+      | x :: r -> let d = delay(x) in if force(d) > 9 then delay(2) else g(r, delay(force(t) + x))
+    """)
+  expect result.counts.tallies.map(tally => (tally.created, tally.computed, tally.most_unforced))
+    == [(1, 1, 1), (1, 1, 1), (1, 0, 1), (3, 3, 1), (0, 0, 0), (3, 3, 3)]
 }
 
 test "work with no call in it isn't done twice either" {
@@ -60,7 +77,7 @@ test "a long chain of delays can be forced" {
 
 test "a long loop uses the same cells again" {
   source = "fun f(n) = let pair = (n, delay(n)) in if n == 0 then pair else f(n - 1)"
-  var machine = Machine { code: code.compile(parser.parse(source, :eager)), options: Options {} }
+  var machine = Machine(parser.parse(source, :eager), Options {})
   machine.stack.push(:constant(:number(100_000)))
   machine.push_frame(1, none)
   expect machine.execute() is :joined(:pair, address) and address < 20_000
@@ -72,7 +89,7 @@ test "a long list that has a name is collected as it's walked" {
     fun upto(a, b) = if a > b then [] else a :: delay(upto(a + 1, b))
     fun last(xs, seen) = case xs of [] -> seen | x :: rest -> last(force(rest), x)
     """
-  var machine = Machine { code: code.compile(parser.parse(source, :eager)), options: Options {} }
+  var machine = Machine(parser.parse(source, :eager), Options {})
   machine.push_frame(0, none)
   expect machine.execute() == :constant(:number(100_001)) and machine.heap.in_use() < 20_000
 }
@@ -91,11 +108,7 @@ fn collections_for_garbage(take machine: Machine) -> Int {
 }
 
 test "collections are rare while each has a long way to search for its roots" {
-  idle = Machine {
-    code: code.compile(parser.parse("fun f() = f() + 1", :eager)),
-    options: Options {},
-  }
-
+  idle = Machine(parser.parse("fun f() = f() + 1", :eager), Options {})
   printing = Machine { ..idle, unprinted: List.filled(100_000, :text(")")) }
   expect collections_for_garbage(printing) == 1
 

@@ -19,6 +19,9 @@ pub type Slot = Size
 // A function's position in its program.
 pub type FunctionId = Size
 
+// A delay's position among those of an eager program, in the order that the printer writes them.
+pub type DelayId = Size
+
 pub type Expr =
   | constant(Constant)
   | variable(Slot)
