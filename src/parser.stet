@@ -1,6 +1,6 @@
 // Reads a lazy or an eager program, and resolves its names.
 import ./syntax {
-  Binder, Dialect, Expr, Function, FunctionId, Level, Names, Operator, Program, names_of,
+  Binder, Dialect, Expr, Function, FunctionId, Level, Names, Operator, Program, Shape, names_of,
 }
 import ./tokens { SyntaxError, Token }
 
@@ -17,6 +17,9 @@ data Signature { id: FunctionId, parameter_count: Size }
 
 data Pattern { first: Binder, second: Binder }
 
+// Where an expression begins, in the text and among the places.
+data Start { offset: Size, places_before: Size }
+
 type Parser {
   dialect: Dialect,
   tokens: List<Token>,
@@ -24,15 +27,29 @@ type Parser {
   signatures: Map<Text, Signature> = Map(),
   scope: List<Text> = [],
   nesting: Size = 0,
+  place_offsets: List<Size> = [],
+}
+
+// The tree is the same however its text is laid out, so positions are kept beside it.
+pub data Parsed {
+  program: Program,
+
+  // Where each argument, value of a `let` and part of a pair or a list cell begins, in the order
+  // that the printer would write them.
+  place_offsets: List<Size>,
 }
 
 pub fn parse(source: Str, dialect: Dialect) -> Program {
+  parse_with_places(source, dialect).program
+}
+
+pub fn parse_with_places(source: Str, dialect: Dialect) -> Parsed {
   var parser = Parser { dialect, tokens: tokens.split(source) }
   parser.declare_functions()
 
   var functions = List<Function>()
   while parser.next().kind is not :end { functions.push(parser.function()) }
-  Program { functions }
+  Parsed { program: Program { functions }, place_offsets: parser.place_offsets }
 }
 
 // Reads every heading first, so that a function can call one that comes after it.
@@ -86,7 +103,26 @@ fn Parser.expression(edit self, loosest: Level) -> Expr {
   expr
 }
 
+// Reads an expression that a translation might delay.
+fn Parser.place(edit self, loosest: Level) -> Expr {
+  @note_place()
+  @expression(loosest)
+}
+
+fn Parser.note_place(edit self) { @place_offsets.push(@next().offset) }
+
+fn Parser.here(self) -> Start {
+  Start { offset: @next().offset, places_before: @place_offsets.size }
+}
+
+// Reads the second part of a pair or a list cell. Only now is the first known to be a place.
+fn Parser.join(edit self, shape: Shape, start: Start, take first: Expr, loosest: Level) -> Expr {
+  @place_offsets.insert(start.places_before, start.offset)
+  :join(shape, first, @place(loosest))
+}
+
 fn Parser.operators(edit self, loosest: Level) -> Expr {
+  start = @here()
   var left = @operand()
   loop {
     if @eat_at("or", :either, loosest) {
@@ -94,7 +130,7 @@ fn Parser.operators(edit self, loosest: Level) -> Expr {
     } else if @eat_at("and", :both, loosest) {
       left = :branch(left, @expression(:both), :constant(:truth(false)))
     } else if @eat_at("::", :cell, loosest) {
-      left = :join(:cell, left, @expression(:cell))
+      left = @join(:cell, start, left, :cell)
     } else if @next_operator() is some(operator)
         and @eat_at(operator.symbol, operator.level, loosest) {
       left = :operation(operator, left, @expression(operator.level.tighter()))
@@ -156,7 +192,8 @@ fn Parser.variable_or_call(edit self) -> Expr {
   }
 
   signature = @signatures.get(name) else fail @error_at(start, "there's no function `{name}`")
-  arguments = @items(")")
+  var arguments = List<Expr>()
+  while @has_item(arguments.size, ")") { arguments.push(@place(:open)) }
   if arguments.size != signature.parameter_count {
     expected = signature.parameter_count.with_noun("argument", "arguments")
     fail @error_at(start, "`{name}` takes {expected}, but is given {arguments.size}")
@@ -166,14 +203,20 @@ fn Parser.variable_or_call(edit self) -> Expr {
 }
 
 fn Parser.group_or_pair(edit self) -> Expr {
+  start = @here()
   var expr = @expression(:open)
-  if @eat(",") { expr = :join(:pair, expr, @expression(:open)) }
+  if @eat(",") { expr = @join(:pair, start, expr, :open) }
   @skip(")")
   expr
 }
 
 fn Parser.list(edit self) -> Expr {
-  var items = @items("]"), list = Expr.constant(:empty)
+  var items = List<Expr>(), list = Expr.constant(:empty)
+  while @has_item(items.size, "]") {
+    items.push(@place(:open))
+    @note_place()  // the rest of the list
+  }
+
   while items.pop() is some(item) { list = :join(:cell, item, list) }
   list
 }
@@ -189,7 +232,7 @@ fn Parser.branch(edit self) -> Expr {
 fn Parser.bind(edit self) -> Expr {
   binder = @binder([])
   @skip("=")
-  value = @expression(:open)
+  value = @place(:open)
   @skip("in")
   :bind(binder, value, @expression_with([binder.name]))
 }
@@ -211,10 +254,15 @@ fn Parser.case_arms(edit self) -> Expr {
     return :split_list(subject, if_empty, pattern.names(), @arm(pattern))
   }
 
+  // The printer would write the empty arm first.
+  places_before = @place_offsets.size
   pattern = @pattern("::")
   if_cell = @arm(pattern)
+  cell_places = @place_offsets.split_off(places_before)
   @skip("|")
-  :split_list(subject, @empty_arm(), pattern.names(), if_cell)
+  if_empty = @empty_arm()
+  @place_offsets.append(cell_places)
+  :split_list(subject, if_empty, pattern.names(), if_cell)
 }
 
 fn Parser.empty_arm(edit self) -> Expr {
@@ -227,7 +275,9 @@ fn Parser.empty_arm(edit self) -> Expr {
 fn Parser.arm(edit self, pattern: Pattern) -> Expr {
   @skip("->")
   parts = [pattern.first, pattern.second]
-  var body = @expression_with(names_of(parts) + names_of(parts.filter(part => part.is_marked)))
+  marked = parts.filter(part => part.is_marked)
+  for _ in marked { @note_place() }
+  var body = @expression_with(names_of(parts) + names_of(marked))
   for index, part in reverse parts {
     if part.is_marked { body = :bind(part, :variable(@scope.size + index), body) }
   }
@@ -270,12 +320,6 @@ fn Parser.eager_operand(edit self) -> Expr {
   expr = @expression(:open)
   @skip(")")
   expr
-}
-
-fn Parser.items(edit self, closer: Str) -> List<Expr> {
-  var items = List<Expr>()
-  while @has_item(items.size, closer) { items.push(@expression(:open)) }
-  items
 }
 
 // Reads the comma before a list's next item, or else the list's closing bracket.
