@@ -16,6 +16,8 @@ pub data Run {
   cells_kept: List<Int>,  // with `collects_always`, how many cells each collection left in use
 }
 
+pub data Attempt { error: RunError?, counts: Counts, cells_kept: List<Int> }
+
 pub data Counts {
   calls: Size,
   steps: Size,  // operators, `if`s and `case`s. Tests use this to see work being done twice.
@@ -68,7 +70,25 @@ type Machine {
 
 // Calls a function, and forces every part of its value to print it.
 pub fn run(program: Program, function: FunctionId, inputs: [Int], options: Options) -> Run {
+  var value = ""
+  ended = attempt(program, function, inputs, options, text => value.add(text))
+  if ended.error is some(error) { fail error }
+  Run { value, counts: ended.counts, cells_kept: ended.cells_kept }
+}
+
+// Does the same, but passes on the value's text in pieces, and has counts even if the run fails.
+pub fn attempt(
+  program: Program,
+  function: FunctionId,
+  inputs: [Int],
+  options: Options,
+  write: fn(Str),
+) -> Attempt {
   require inputs.size == program.functions[function].parameters.size
+
+  // The tallies add up to the counts.
+  claim result.counts.tallies.sum(tally => tally.created) == result.counts.delays_created
+  claim result.counts.tallies.sum(tally => tally.computed) == result.counts.delays_computed
 
   // A run has one heap, and only starts a delay's frame when that has just handed out its work.
   claim Heap.new.calls.size <= 1
@@ -82,14 +102,15 @@ pub fn run(program: Program, function: FunctionId, inputs: [Int], options: Optio
   for input in inputs { machine.stack.push(:constant(:number(input))) }
   machine.push_frame(inputs.size, none)
   machine.position = machine.code.entries[function]
-  value = {
+  error: RunError? = {
     result = machine.execute()
-    machine.print(result)
-  } catch error {
-    fail machine.located(error, program)
+    machine.print(result, write)
+    none
+  } catch e {
+    machine.located(e, program)
   }
 
-  Run { value, counts: machine.counts(), cells_kept: machine.cells_kept }
+  Attempt { error, counts: machine.counts(), cells_kept: machine.cells_kept }
 }
 
 fn Machine.new(program: Program, options: Options) -> Machine {
@@ -339,41 +360,38 @@ inline fn Machine.force(edit self, value: Value) {
   }
 }
 
-fn Machine.print(edit self, result: Value) -> Text {
+fn Machine.print(edit self, result: Value, write: fn(Str)) {
   proved require @heap.holds(result)
 
-  var out = ""
   @unprinted.push(:value(result))
   while @unprinted.pop() is some(piece) {
     match piece {
-      :text(text) => out.add(text)
+      :text(text) => write(text)
       :value(value) => match @forced(value) {
-        :constant(constant) => out.add(printer.constant_text(constant))
+        :constant(constant) => write(printer.constant_text(constant))
         :joined(:pair, address) => {
           (first, second) = @heap.parts(address)
-          out.add("(")
+          write("(")
           @unprinted.extend([:text(")"), :value(second), :text(", "), :value(first)])
         }
-        :joined(:cell, address) => @print_cell("[", address, edit out)
+        :joined(:cell, address) => @print_cell("[", address, write)
         :delay(_) => fail RunError { message: "a delay in the result holds another delay" }
         :forgotten => panic("a forgotten variable is never loaded")
       }
       :rest_of_list(rest) => match @forced(rest) {
-        :constant(:empty) => out.add("]")
-        :joined(:cell, address) => @print_cell(", ", address, edit out)
+        :constant(:empty) => write("]")
+        :joined(:cell, address) => @print_cell(", ", address, write)
         other => fail mismatch("a list after `::` in the result", other)
       }
     }
   }
-
-  out
 }
 
-fn Machine.print_cell(edit self, before: Str, address: Address, edit out: Text) {
+fn Machine.print_cell(edit self, before: Str, address: Address, write: fn(Str)) {
   proved require @heap.holds(:joined(:cell, address))
 
   (item, rest) = @heap.parts(address)
-  out.add(before)
+  write(before)
   @unprinted.extend([:rest_of_list(rest), :value(item)])
 }
 

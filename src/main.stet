@@ -5,9 +5,10 @@ import scan
 import system
 import ./machine
 import ./needs { Analysis }
-import ./parser
+import ./parser { Parsed }
 import ./printer
 import ./report { Both }
+import ./sites
 import ./solver { analyze }
 import ./syntax { Dialect, FunctionId, Program }
 import ./translation { translate }
@@ -16,6 +17,8 @@ import ./translation { translate }
 type Command =
   // print a lazy program's needs, translation and delays
   | report(file: cli.FileOrDash, numbers: List<Int>, Limits)
+  // count each delay of a lazy program's translation
+  | delays(file: cli.FileOrDash, numbers: List<Int>, CompileOptions, Limits)
   | compile(file: cli.FileOrDash, CompileOptions)          // print only the translation
   | run(file: cli.FileOrDash, numbers: List<Int>, Limits)  // run an eager program's main
 
@@ -37,6 +40,8 @@ table Problem | exit_code: u8 {
 
 data Failure { problem: Problem, message: Text }
 
+data Source { text: Text, parsed: Parsed }
+
 fn main() -> u8 {
   command = cli.read<Command>("needful") catch e { return cli.report(e) }
   perform(command) catch failure {
@@ -49,24 +54,30 @@ fn main() -> u8 {
 fn perform(command: Command) {
   // What's translated is the program that was read, so `translate`'s claims are about that one.
   claim before translate(analysis) {
-    last parser.parse(_, :lazy) returned program and analysis.program == program
+    last parser.parse_with_places(_, :lazy) returned parsed and analysis.program == parsed.program
   }
 
   claim before printer.program_text(eager) { translate returned eager }
 
   match command {
-    :report(file, numbers, limits) => print_report(load(file, :lazy), numbers, limits)
+    :report(file, numbers, limits) =>
+      print_report(load(file, :lazy).parsed.program, numbers, limits)
+    :delays(file, numbers, options, limits) =>
+      print_delays(load(file, :lazy), numbers, options, limits)
     :compile(file, options) => {
-      program = load(file, :lazy)
-      analysis = if options.no_analysis { Analysis.skipped(program) } else { analyze(program) }
-      print(printer.program_text(translate(analysis)))
+      program = load(file, :lazy).parsed.program
+      print(printer.program_text(compile(program, options)))
     }
     :run(file, numbers, limits) => {
-      program = load(file, :eager)
+      program = load(file, :eager).parsed.program
       entry = find_main(program, numbers) else fail no_main()
       print("{run(program, entry, numbers, limits).value}\n")
     }
   }
+}
+
+fn compile(program: Program, options: CompileOptions) -> Program {
+  translate(if options.no_analysis { Analysis.skipped(program) } else { analyze(program) })
 }
 
 fn print_report(program: Program, numbers: [Int], limits: Limits) {
@@ -104,17 +115,36 @@ fn print_report(program: Program, numbers: [Int], limits: Limits) {
   print(report.delays_table(eager, Both { plain: plain.counts, analyzed: analyzed.counts }))
 }
 
-fn load(file: cli.FileOrDash, dialect: Dialect) -> Program {
+fn print_delays(source: Source, numbers: [Int], options: CompileOptions, limits: Limits) {
+  // The rows and their counts are both those of what `compile` gives.
+  claim before sites.find(eager, _) { compile(_, options) returned eager }
+  claim before machine.attempt(eager, _, inputs, _, _) {
+    compile(_, options) returned eager and inputs == numbers
+  }
+
+  Parsed { program, place_offsets } = source.parsed
+  entry = find_main(program, numbers) else fail no_main()
+  eager = compile(program, options)
+  ended = machine.attempt(eager, entry, numbers, limits.options(), _ => {})
+  print(
+    report.sites_table(source.text, eager, sites.find(eager, place_offsets), ended.counts.tallies)
+  )
+  if ended.error is some(error) { fail Failure { problem: :program, message: error.message } }
+}
+
+fn load(file: cli.FileOrDash, dialect: Dialect) -> Source {
   bytes = io.reader_or_stdin(file.path()).read_all() catch e {
     fail Failure { problem: :usage, message: "{e}" }
   }
 
   text = bytes.utf8() else fail Failure { problem: :program, message: "{file.text()} isn't UTF-8" }
   source = text.trim_prefix("\u{feff}")
-  parser.parse(source, dialect) catch e {
+  parsed = parser.parse_with_places(source, dialect) catch e {
     at = scan.position(source, e.offset)
     fail Failure { problem: :program, message: "{file.text()}:{at.line}:{at.column}: {e.message}" }
   }
+
+  Source { text: source, parsed }
 }
 
 // Fails if `main` doesn't take these numbers, or if there are numbers and no `main` to take them.
@@ -138,10 +168,12 @@ fn no_main() -> Failure {
 }
 
 fn run(program: Program, entry: FunctionId, numbers: [Int], limits: Limits) -> machine.Run {
-  machine.run(program, entry, numbers, machine.Options { max_calls: limits.max_calls }) catch e {
+  machine.run(program, entry, numbers, limits.options()) catch e {
     fail Failure { problem: :program, message: e.message }
   }
 }
+
+fn Limits.options(self) -> machine.Options { machine.Options { max_calls: @max_calls } }
 
 fn print(text: Str) {
   io.with_stdout(add => add(text)) catch e {

@@ -1,8 +1,11 @@
-// The text that tells a person what the analysis found, and what it saved.
+// The text that tells a person what the analysis found, what it saved, and which delays pile up.
+import scan
 import unicode
+import ./heap { Tally }
 import ./machine { Counts }
 import ./needs { Analysis }
 import ./printer
+import ./sites { Site }
 import ./syntax { Expr, FunctionId, Program }
 
 // The same thing for each of the two translations.
@@ -60,4 +63,43 @@ fn delays_in(expr: Expr) -> Int {
   var count = if expr is :delay(_) { 1 } else { 0 }
   expr.each_child((child, _) => count += delays_in(child))
   count
+}
+
+// Has a row for each delay of the translation. `sites` and `tallies` are both in order of DelayId.
+pub fn sites_table(source: Str, translation: Program, sites: [Site], tallies: [Tally]) -> Text {
+  require sites.size == tallies.size
+
+  // Sorting is stable, and a delay's id is lower than the ids of those inside it.
+  var ids = List.filled_by(sites.size, id => id)
+  ids.sort_by(id => (-tallies[id].most_unforced, sites[id].offset))
+
+  at = positions(source, sites.map(site => site.offset))
+  var rows: List<List<Text>> = [["at", "in", "for", "created", "computed", "most unforced"]]
+  for id in ids {
+    (site, tally) = (sites[id], tallies[id])
+    rows.push([
+      "{at[site.offset].line}:{at[site.offset].column}",
+      translation.functions[site.function].name,
+      site.purpose,
+      tally.created.with_commas(),
+      tally.computed.with_commas(),
+      tally.most_unforced.with_commas(),
+    ])
+  }
+
+  unicode.format_table(rows, [:left, :left, :left, :right, :right, :right])
+}
+
+// Counts each position from the one before, since one long line may have any number of delays.
+fn positions(source: Str, offsets: [Size]) -> Map<Size, scan.Position> {
+  var found = Map<Size, scan.Position>(), at = scan.Position { line: 1, column: 1 }, from = 0
+  for offset in offsets.sorted() {
+    step = scan.position(source[from..], offset - from)
+    column = if step.line == 1 { at.column + step.column - 1 } else { step.column }
+    at = scan.Position { line: at.line + step.line - 1, column }
+    found[offset] = at
+    from = offset
+  }
+
+  found
 }

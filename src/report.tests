@@ -12,3 +12,14 @@ test "each needed parameter is named, wherever it stands" {
   expect needs_table(solver.analyze(program)).lines()
     == ["f(a, b, c, d)  needs b, d", "g()            needs nothing (it never returns)"]
 }
+
+test "positions are counted as they are for a mistake" (pieces: List<Text>) {
+  source = pieces.join("\r\n\té") + pieces.join("")
+  var offsets = List<Size>()
+  for offset, byte in source.bytes {
+    if byte < 128 and offset % 3 == 0 { offsets.extend([offset, offset]) }
+  }
+
+  expect positions(source, offsets.reversed())
+    == Map.of(offsets, offset => (offset, scan.position(source, offset)))
+}
