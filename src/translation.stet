@@ -7,7 +7,7 @@ import ./meaning {
   eager_in_full, forced, lazy, lazy_answer, lazy_in_full, more_fuel, postponed, resumed,
   returns_lazily, size_of, stays_stuck,
 }
-import ./needs { Analysis, argument_is_needed, variable_is_needed }
+import ./needs { Analysis, call_needs_argument, variable_is_needed }
 import ./syntax { Binder, Expr, Function, FunctionId, Program, Slot }
 
 part proofs/converse, proofs/translation

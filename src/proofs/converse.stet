@@ -146,10 +146,11 @@ proof fn value_is_lazy(
         value_is_lazy(runs, limit, c, if_false, values, scope, ready, fuel)
       }
     }
-    (:bind(_, a, b), :bind(_, value, body)) => {
-      is_needed = analysis.finds_variable_needed(body, ready.size)
+    (:bind(_, a, b), :bind(binder, value, body)) => {
+      is_needed = binder.is_marked or analysis.finds_variable_needed(body, ready.size)
       midway = runs.limit + effort(output, a, values, fuel)
       passed_is_lazy(runs, midway, a, value, is_needed, values, scope, ready, fuel)
+      more_fuel(program, value, scope, midway, limit)
       value_is_lazy(
         runs.until(midway),
         limit,
@@ -194,8 +195,12 @@ proof fn value_is_lazy(
       midway = runs.limit + total_effort(output, codes, values, fuel)
       prove every at in 0..arguments.size {
         stands_for(runs.until(midway), given[at], closures[at])
-          and if needed[at] { given[at] is not :delay(_, _) }
+          and if needed[at] {
+            given[at] is not :delay(_, _)
+              and lazy(program, arguments[at], scope, limit) is not :stuck
+          }
       } by {
+        more_fuel(program, arguments[at], scope, midway, limit)
         passed_is_lazy(
           runs,
           midway,
@@ -301,6 +306,10 @@ proof fn passed_is_lazy(
   )
   claim if is_needed or is_known_value(expr, ready) {
     eager(runs.output, code, values, fuel) is not :delay(_, _)
+  }
+
+  claim if is_needed {
+    lazy(runs.analysis.program, expr, scope, limit) is not :stuck
   }
 
   if is_needed {

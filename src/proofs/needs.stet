@@ -107,7 +107,10 @@ proof fn looks_are_right(
       stuck_arguments = arguments.map(argument => looks_stuck(facts, argument, stuck))
       closures = all_postponed(arguments, scope)
       prove every at in 0..arguments.size {
-        if stuck_arguments[at] { is_stuck_in_use(program, closures[at], fuel - 1) }
+        if stuck_arguments[at] {
+          lazy(program, arguments[at], scope, fuel) is :stuck
+            and is_stuck_in_use(program, closures[at], fuel - 1)
+        }
       } by {
         looks_are_right(program, facts, arguments[at], stuck, scope, fuel)
         stays_stuck(program, arguments[at], scope, fuel)
@@ -121,7 +124,32 @@ proof fn looks_are_right(
   }
 }
 
-// A function can't return without an argument that it's said to need.
+// A call can't return without an argument that it's said to need, whether or not that's marked.
+pub proof fn call_needs_argument(
+  analysis: Analysis,
+  call: Expr,
+  position: Int,
+  scope: [Closure],
+  fuel: Int,
+) {
+  claim if call is :call(id, arguments)
+      and 0 <= position < arguments.size
+      and analysis.finds_argument_needed(id, position)
+      and lazy(analysis.program, arguments[position], scope, fuel) is :stuck {
+    lazy(analysis.program, call, scope, fuel) is :stuck
+  }
+
+  if call is :call(id, arguments)
+      and 0 <= position < arguments.size
+      and can_call(analysis.program, id, arguments.size)
+      and analysis.finds_argument_needed(id, position)
+      and not is_marked(analysis.program, id, position) {
+    stays_stuck(analysis.program, arguments[position], scope, fuel)
+    argument_is_needed(analysis, id, position, all_postponed(arguments, scope), fuel - 1)
+  }
+}
+
+// A function's body can't return without an unmarked argument that it's said to need.
 pub proof fn argument_is_needed(
   analysis: Analysis,
   id: FunctionId,
@@ -130,7 +158,8 @@ pub proof fn argument_is_needed(
   fuel: Int,
 ) {
   require can_call(analysis.program, id, arguments.size), 0 <= position < arguments.size
-  require analysis.finds_argument_needed(id, position)
+  require analysis.finds_argument_needed(id, position),
+    not is_marked(analysis.program, id, position)
   claim if is_stuck_in_use(analysis.program, arguments[position], fuel) {
     lazy(analysis.program, analysis.program.functions[id].body, arguments, fuel) is :stuck
   }

@@ -160,8 +160,8 @@ proof fn more_ready(analysis: Analysis, code: Expr, expr: Expr, ready: [Bool], m
       more_ready(analysis, b, if_true, ready, more)
       more_ready(analysis, c, if_false, ready, more)
     }
-    (:bind(_, a, b), :bind(_, value, body)) => {
-      is_needed = analysis.finds_variable_needed(body, ready.size)
+    (:bind(_, a, b), :bind(binder, value, body)) => {
+      is_needed = binder.is_marked or analysis.finds_variable_needed(body, ready.size)
       more_ready(analysis, a, value, ready, more)
       more_ready(
         analysis,
@@ -271,10 +271,13 @@ proof fn evaluation_matches(
         evaluation_matches(runs, c, if_false, values, scope, ready, fuel)
       }
     }
-    (:bind(_, a, b), :bind(_, value, body)) => {
-      is_needed = analysis.finds_variable_needed(body, ready.size)
+    (:bind(_, a, b), :bind(binder, value, body)) => {
+      is_needed = binder.is_marked or analysis.finds_variable_needed(body, ready.size)
       inner = scope + [postponed(value, scope)]
-      if is_needed { variable_is_needed(analysis, body, scope.size, inner, fuel) }
+      if is_needed and not binder.is_marked {
+        variable_is_needed(analysis, body, scope.size, inner, fuel)
+      }
+
       stays_stuck(program, value, scope, fuel)
       passing_matches(runs, a, value, is_needed, values, scope, ready, fuel)
       bound = eager(runs.output, a, values, fuel)
@@ -326,10 +329,8 @@ proof fn evaluation_matches(
         stands_for(runs, given[at], closures[at])
           and if needed[at] { given[at] is not :delay(_, _) }
       } by {
-        if needed[at] { argument_is_needed(analysis, id, at, closures, fuel - 1) }
-
         // The call returns, so a needed argument isn't stuck, and it's safe to evaluate it first.
-        stays_stuck(program, arguments[at], scope, fuel)
+        call_needs_argument(analysis, expr, at, scope, fuel)
         passing_matches(runs, codes[at], arguments[at], needed[at], values, scope, ready, fuel)
       }
 
