@@ -4,7 +4,9 @@
 // that fails is stuck, and so is one that never ends, however much fuel it has. Sharing can't
 // change a value, so it's left out here: that's the heap's job.
 import ./arithmetic
-import ./syntax { Constant, Expr, FunctionId, Operator, Program, Shape }
+import ./syntax { Binder, Constant, Expr, Function, FunctionId, Operator, Program, Shape }
+
+part proofs/marks
 
 // An expression that a lazy program has postponed, with its variables.
 pub spec data Closure { expr: Expr, scope: List<Closure> }
