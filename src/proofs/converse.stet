@@ -150,7 +150,6 @@ proof fn value_is_lazy(
       is_needed = binder.is_marked or analysis.finds_variable_needed(body, ready.size)
       midway = runs.limit + effort(output, a, values, fuel)
       passed_is_lazy(runs, midway, a, value, is_needed, values, scope, ready, fuel)
-      more_fuel(program, value, scope, midway, limit)
       value_is_lazy(
         runs.until(midway),
         limit,
@@ -200,7 +199,6 @@ proof fn value_is_lazy(
               and lazy(program, arguments[at], scope, limit) is not :stuck
           }
       } by {
-        more_fuel(program, arguments[at], scope, midway, limit)
         passed_is_lazy(
           runs,
           midway,

@@ -65,7 +65,7 @@ proof fn erasing_keeps_value(program: Program, expr: Expr, scope: [Closure], fue
   }
 
   match expr {
-    :constant(_) | :error(_) | :delay(_) | :force(_) => {}
+    :constant(_) | :join(_, _, _) | :error(_) | :delay(_) | :force(_) => {}
     :variable(slot) => if fuel > 0 and slot < scope.size {
       erasing_keeps_value(program, scope[slot].expr, scope[slot].scope, fuel - 1)
     }
@@ -79,14 +79,9 @@ proof fn erasing_keeps_value(program: Program, expr: Expr, scope: [Closure], fue
       erasing_keeps_value(program, if_false, scope, fuel)
     }
     :bind(_, value, body) => {
-      erasing_keeps_postponed(value, scope)
       inner = scope + [postponed(value, scope)]
       prove erased_scope(inner) == erased_scope(scope) + [erased_closure(postponed(value, scope))]
       erasing_keeps_value(program, body, inner, fuel)
-    }
-    :join(_, first, second) => {
-      erasing_keeps_postponed(first, scope)
-      erasing_keeps_postponed(second, scope)
     }
     :split_pair(whole, _, body) | :split_list(whole, _, _, body) => {
       erasing_keeps_value(program, whole, scope, fuel)
