@@ -254,14 +254,16 @@ fn Parser.case_arms(edit self) -> Expr {
     return :split_list(subject, if_empty, pattern.names(), @arm(pattern))
   }
 
-  // The printer would write the empty arm first.
-  places_before = @place_offsets.size
+  cell_start = @place_offsets.size
   pattern = @pattern("::")
   if_cell = @arm(pattern)
-  cell_places = @place_offsets.split_off(places_before)
+  empty_start = @place_offsets.size
   @skip("|")
   if_empty = @empty_arm()
-  @place_offsets.append(cell_places)
+
+  // The printer would write the empty arm first.
+  empty_places = @place_offsets.split_off(empty_start)
+  @place_offsets.replace_range(cell_start, cell_start, empty_places)
   :split_list(subject, if_empty, pattern.names(), if_cell)
 }
 

@@ -37,8 +37,9 @@ pub fn translate(analysis: Analysis) -> Program {
   var functions = List<Function>()
   for id, function in analysis.program.functions {
     var ready = ready_parameters(analysis, id)
+    parameters = function.parameters.map(unmarked)
     body = now(analysis, function.body, edit ready)
-    functions.push(Function { ..function, parameters: function.parameters.map(unmarked), body })
+    functions.push(Function { name: function.name, parameters, body })
   }
 
   Program { functions }
