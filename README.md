@@ -44,6 +44,43 @@ A program that never ends, or whose value is an endless list, runs until it's in
 runs out, unless you pass `--max-calls N`. The exit code is 1 for a mistake in a program or a run that
 fails, 2 for a wrong command line or a file that can't be read, and 3 if output was lost.
 
+## Finding and stopping a leak
+examples/mean.lazy averages a list, with a pair as its accumulator. For a million numbers it takes
+200 MB, and `report` says that two million delays are unforced at once. `delays` says which:
+
+    tmp/needful delays examples/mean.lazy 1000000
+
+```text
+at    in    for                 created   computed  most unforced
+7:44  go    first of a pair   1,000,000  1,000,000      1,000,000
+7:51  go    second of a pair  1,000,000  1,000,000      1,000,000
+3:45  upto  rest of a list    1,000,000  1,000,000              1
+```
+
+There's a row for each delay that `compile` writes, with the most unforced first. `at` is the line
+and column where the delayed expression begins. So the two that pile up are `s + x` and `c + 1`:
+
+      | x :: r -> case acc of (s, c) -> go(r, (s + x, c + 1))
+
+`go` needs `acc`, but that's only the pair. Nothing asks for its parts until the end, so each sum
+waits on the one before it. Mark them with `!`, and they're computed before the arm starts:
+
+      | x :: r -> case acc of (!s, !c) -> go(r, (s + x, c + 1))
+
+```text
+at    in    for                 created   computed  most unforced
+3:45  upto  rest of a list    1,000,000  1,000,000              1
+7:46  go    first of a pair   1,000,000  1,000,000              1
+7:53  go    second of a pair  1,000,000  1,000,000              1
+```
+
+As many delays are created, but each is computed before the next, and the average takes 1.2 MB for
+any length.
+
+`delays` runs one translation, and takes `--no-analysis` and `--max-calls`. It computes `main`'s value
+in full without printing it. If the run fails or is stopped, the table has the counts so far, and the
+error follows it. A delay counts as computed once it's started.
+
 ## The language
 A program is a list of functions, `fun name(a, b) = expression`, in any order. They can call each
 other, but can't be passed as values. `#` starts a comment, and `_` is a name that isn't used.
@@ -55,6 +92,7 @@ other, but can't be passed as values. `#` starts a comment, and `_` is a name th
 | a local name | `let x = a in b` |
 | pairs | `(a, b)`, `case p of (x, y) -> e` |
 | lists | `[]`, `[a, b]`, `x :: rest`, `case xs of [] -> a \| x :: rest -> b` |
+| computing a value at once | `fun f(a, !b)`, `let !x = a in b`, `case p of (!x, !y) -> e`, `!x :: !rest` |
 | failing | `error("why")` |
 
 From loosest to tightest, the operators are `or`, `and`, `not`, the comparisons, `::`, `+ -`, `* / %`
@@ -67,6 +105,12 @@ first used. An eager program computes them at once, and has two more forms. `del
 is. Constants, names, pairs and list cells have nothing to compute, so the translation delays only
 their parts.
 
+In a lazy program, the mark `!` may come before a variable where it's bound, but not before `_`. A
+marked value is computed before the body or arm starts, even if nothing uses it, and several are
+computed from left to right. If one fails, the program fails. Only its outermost shape is computed, so
+the parts of a pair or a list stay delayed. Both translations obey marks, and the analysis takes them
+into account.
+
 A run forgets a variable after its last use. While a call or a `force` is under way, a variable keeps
 its value alive only if what's left to run of its function or delay mentions it. An arm that may still
 be taken counts, and one that was passed over doesn't. A delay that hasn't been forced keeps what it
@@ -74,21 +118,26 @@ mentions. So `let xs = upto(1, n) in sum(xs, 0) + 1` takes the same memory for a
 `sum(xs, 0) + sum(xs, 1)` keeps the list and computes it once. `report` also runs the translation
 without the analysis, so it takes the memory of the delays that pile up there.
 
-An expression may nest 2,000 levels deep, and each item of a list in brackets is a level. A program
-may be of any width, and the analysis never gives up on it. At worst, its time grows with the cube of
-a function's parameters, and with the square of the functions that one calls. Programs that were built
-to be slow take about 2 seconds at 1,000 parameters and 20 at 2,000, or 2 seconds when one function
-calls 8,000 others and 7 when it calls 16,000.
+An expression may nest 2,000 levels deep, and each item of a list in brackets is a level, as is each
+mark in a pattern. A program may be of any width, and the analysis never gives up on it. At worst, its
+time grows with the cube of a function's parameters, and with the square of the functions that one
+calls. Programs that were built to be slow take about 2 seconds at 1,000 parameters and 20 at 2,000,
+or 2 seconds when one function calls 8,000 others and 7 when it calls 16,000.
 
 ## What's proved
 src/meaning.stet says what lazy and eager programs mean. By that meaning, with the analysis or
 without it:
 - If a lazy program returns a value, its translation returns the same value. If it fails or never
   ends, its translation has no value either.
-- An argument or a `let` is evaluated early only if the analysis finds it needed, and the function or
-  the `let` can't return without what's found needed.
-- The program that `compile` and `report` translate is the one that the parser gave them, and the
-  translation that `report` runs for its counts "with analysis" is the one that it gives the printer.
+- An argument or a `let` is evaluated early only if it's marked or the analysis finds it needed, and
+  the call or the `let` can't return without it. A marked one is always evaluated early.
+- A program with marks that returns a value returns the same one with its marks erased.
+- The program that `compile`, `report` and `delays` translate is the one that the parser gave them,
+  and the translation that `report` runs for its counts "with analysis" is the one that it gives the
+  printer.
+
+The parser reads `(!s, c) -> e` as `(s, c) -> let !s = s in e`, and these proofs are about that `let`.
+That it does so, and that `let s = s` changes nothing, is only tested.
 
 An operator gives the exact answer. It fails only on division by zero, or if that answer doesn't fit.
 
@@ -96,6 +145,8 @@ Throughout a run of the machine:
 - The heap hands out each delay's work at most once, and the machine starts a delay only then, with
   its own code and variables. That work can't end without the delay remembering its value, and
   forcing it again gives that and runs nothing.
+- The created and computed counts of the written delays add up to the run's own. That each is
+  counted in the right row of `delays` is only tested.
 - A garbage collection leaves unchanged all that the machine can still reach, and frees the cells
   that its roots don't lead to. No value in the machine points at a freed cell, and nothing new is
   put in a cell that's in use.
@@ -116,14 +167,17 @@ checks that if the translation without the analysis gives a value, the other giv
 checks each variable that it reads, and would crash before it used one that had been forgotten.
 
 ## What's only tested
-The parser, the printer, the counts, the report's text, which variables are forgotten, and that the
-machine follows the meaning. Most of this is tested on thousands of random programs, with names that
-hide each other, nested pairs and lists, and planted mistakes.
+The parser, the printer, the counts, the text of `report` and `delays`, which variables are forgotten,
+and that the machine follows the meaning. Most of this is tested on thousands of random programs, with
+names that hide each other, nested pairs and lists, marks, and planted mistakes.
 - Each is translated, printed, read back unchanged and run. It has to give the same value as a plain
   lazy interpreter, with exactly as many calls, operators, `if`s and `case`s, so none of those is done
   twice. If it has no value, it has to fail too, and without the analysis, for the same reason.
-- Every count has to equal a plain eager interpreter's, for the translations and for random eager
-  programs. The analysis may only save delays, and only those that would have been computed.
+- Every count, in all and for each delay, has to equal a plain eager interpreter's, for the
+  translations and for random eager programs. The analysis may only save delays, and only those that
+  would have been computed.
+- `delays` has to have a row for each delay that `compile` prints, at a position where the lazy program
+  has that expression. Its rows have to add up to `report`'s counts, with the analysis and without.
 - Before each allocation, a collection has to keep exactly as many pairs, list cells and delays as
   that interpreter finds that what's left to run can reach.
 - The meaning that the proofs use has to give what the machine prints, and no value where that fails.
@@ -131,4 +185,4 @@ hide each other, nested pairs and lists, and planted mistakes.
 - The analysis has to find as much as an exhaustive search.
 
 Other tests cover mistyped programs, the deepest and widest ones, and that a long loop's garbage is
-collected, as is a list that has a name while it's walked.
+collected, as is a list that has a name while it's walked, and a pair whose parts are marked.

@@ -23,7 +23,7 @@ type Command =
   | run(file: cli.FileOrDash, numbers: List<Int>, Limits)  // run an eager program's main
 
 data CompileOptions {
-  no_analysis: Bool,  // delay every argument and let that computes something
+  no_analysis: Bool,  // delay every unmarked argument and let that computes something
 }
 
 data Limits {
