@@ -19,6 +19,11 @@ None.
 10. A marked value is always computed before its body or arm starts, and still at most once.
 11. The rows of `delays` are exactly the delays that `compile` writes, and their created and computed
     counts add up to `report`'s.
+12. The lines after a run's error give the calls and delays that are under way, in order. None that has
+    finished appears, and every one but the innermost is counted exactly once.
+13. Those lines change nothing on standard output, in the exit code or in the error's first line.
+14. A loop of tail calls takes no more memory when it's long than when it's short, however many
+    functions it goes through, though all of its calls are under way.
 
 ## Other rules
 - `report` counts both the delays that are written in the eager program and those that are made as its
@@ -57,3 +62,9 @@ None.
   and `delays` walks all of it too, though it keeps none of the text.
 - `delays` prints just its header for a translation that has no delays.
 - A comment ends at a line feed, and not at a carriage return by itself.
+- Two different delays that are written in one function give the same `from` line, so in a row they
+  become one. A call of that function and a delay in it don't.
+- `and 1,234 more` counts calls and delays, not the lines that they would have taken.
+- A call isn't under way while the eager program computes its arguments, so a marked or needed argument
+  that fails isn't `from` the function that it was for.
+- A value that can't be printed, such as `1 :: 2`, gets no `from` lines, since nothing is under way.
