@@ -2,6 +2,7 @@
 // each running function or delay has a frame that starts with its arguments or captured variables.
 import ./liveness { Arms, Liveness, VariableId }
 import ./syntax { Constant, DelayId, Expr, FunctionId, Operator, Program, Shape, Slot }
+import ./trail { Activity }
 
 pub type Instruction =
   | push(Constant)
@@ -25,7 +26,8 @@ pub data Delay { captured: Size, entry: Size, end: Size }
 
 pub data Code {
   instructions: List<Instruction> = [],
-  entries: List<Size> = [],  // where each function starts
+  activities: List<Activity> = [],  // what each instruction is part of
+  entries: List<Size> = [],         // where each function starts
   delays: List<Delay> = [],
   messages: List<Text> = [],
   liveness: Liveness = Liveness(),
@@ -33,6 +35,7 @@ pub data Code {
 
 // The frame that's being compiled.
 type Frame {
+  activity: Activity,
   variables: List<VariableId?>,  // for each slot, or none if a delay didn't capture it
   height: Size,
 }
@@ -42,18 +45,14 @@ type Position = tail | inner
 
 pub fn compile(program: Program) -> Code {
   var code = Code {}
-  for function in program.functions {
+  for id, function in program.functions {
     code.entries.push(code.instructions.size)
-    var frame = Frame { variables: [], height: 0 }
+    var frame = Frame { activity: :call(id), variables: [], height: 0 }
     code.add_with(function.parameters.size, function.body, edit frame, :tail)
   }
 
   code.liveness.finish()
   code
-}
-
-pub fn Code.function_at(self, position: Size) -> FunctionId {
-  @entries.find_last_where(entry => entry <= position) else panic("all code is in a function")
 }
 
 // Adds code that pushes the expression's value. Its parts are added in the order that they're
@@ -62,12 +61,12 @@ fn Code.add(edit self, expr: Expr, edit frame: Frame, position: Position) {
   height = frame.height
   var is_on_top = true  // Otherwise each path has ended with a call or an expression in `position`.
   match expr {
-    :constant(constant) => @emit(:push(constant))
+    :constant(constant) => @emit(:push(constant), frame)
     :variable(slot) => @add_load(slot, frame)
     :operation(operator, left, right) => {
       @add(left, edit frame, :inner)
       @add(right, edit frame, :inner)
-      @emit(:operate(operator))
+      @emit(:operate(operator), frame)
     }
     :branch(condition, if_true, if_false) => {
       test = @add_subject(condition, edit frame)
@@ -85,7 +84,7 @@ fn Code.add(edit self, expr: Expr, edit frame: Frame, position: Position) {
     :join(shape, first, second) => {
       @add(first, edit frame, :inner)
       @add(second, edit frame, :inner)
-      @emit(:join(shape))
+      @emit(:join(shape), frame)
     }
     :split_pair(pair, _, body) => {
       test = @add_subject(pair, edit frame)
@@ -103,21 +102,24 @@ fn Code.add(edit self, expr: Expr, edit frame: Frame, position: Position) {
     :call(function, arguments) => {
       for argument in arguments { @add(argument, edit frame, :inner) }
       count = arguments.size
-      @emit(if position is :tail { :tail_call(function, count) } else { :call(function, count) })
+      @emit(
+        if position is :tail { :tail_call(function, count) } else { :call(function, count) },
+        frame,
+      )
       is_on_top = false
     }
     :error(message) => {
-      @emit(:error(@messages.size))
+      @emit(:error(@messages.size), frame)
       @messages.push(message)
     }
     :delay(body) => @add_delay(body, frame)
     :force(inner) => {
       @add(inner, edit frame, :inner)
-      @emit(:force)
+      @emit(:force, frame)
     }
   }
 
-  if is_on_top and position is :tail { @emit(:leave) }
+  if is_on_top and position is :tail { @emit(:leave, frame) }
   frame.height = height + 1
 }
 
@@ -125,7 +127,7 @@ fn Code.add(edit self, expr: Expr, edit frame: Frame, position: Position) {
 fn Code.add_subject(edit self, subject: Expr, edit frame: Frame) -> Size {
   @add(subject, edit frame, :inner)
   frame.height -= 1
-  @reserve()
+  @reserve(frame)
 }
 
 // Adds the second of two paths from a test, and returns where it starts. The first jumps over it.
@@ -137,7 +139,7 @@ fn Code.add_alternative(
   edit frame: Frame,
   position: Position,
 ) -> Size {
-  jump = @reserve()
+  jump = @reserve(frame)
   @add_with(new_variables, expr, edit frame, position)
   @instructions[jump] = :jump(@instructions.size)
   @liveness.note_arms(Arms { first: test + 1, second: jump + 1, end: @instructions.size })
@@ -153,7 +155,7 @@ fn Code.add_with(edit self, count: Size, body: Expr, edit frame: Frame, position
 
   frame.height += count
   @add(body, edit frame, position)
-  if position is :inner and count > 0 { @emit(:unbind(count)) }
+  if position is :inner and count > 0 { @emit(:unbind(count), frame) }
   frame.variables.truncate(frame.variables.size - count)
   @liveness.innermost = outer
 }
@@ -164,11 +166,16 @@ fn Code.add_delay(edit self, body: Expr, outer: Frame) {
   add_variables(body, outer.variables.size, edit used)
   for slot in used { @add_load(slot, outer) }
   id = @delays.size
-  @emit(:delay(id))
+  @emit(:delay(id), outer)
   @delays.push(Delay { captured: used.size, entry: @instructions.size, end: 0 })
 
   innermost = replace(edit @liveness.innermost, none)
-  var frame = Frame { variables: List.filled(outer.variables.size, none), height: 0 }
+  var frame = Frame {
+    activity: :delay_in(outer.activity.function()),
+    variables: List.filled(outer.variables.size, none),
+    height: 0,
+  }
+
   for slot in used {
     frame.variables[slot] = @liveness.declare(frame.height)
     frame.height += 1
@@ -186,16 +193,17 @@ fn add_variables(expr: Expr, scope_size: Size, edit used: Set<Slot>) {
 
 fn Code.add_load(edit self, slot: Slot, frame: Frame) {
   variable = frame.variables[slot] else panic("a delay captures each variable that it uses")
-  @emit(:load(@liveness.note_use(variable)))
+  @emit(:load(@liveness.note_use(variable)), frame)
 }
 
-fn Code.emit(edit self, instruction: Instruction) {
+fn Code.emit(edit self, instruction: Instruction, frame: Frame) {
   @instructions.push(instruction)
+  @activities.push(frame.activity)
   @liveness.note_instruction()
 }
 
 // Adds a placeholder for an instruction whose target isn't known yet.
-fn Code.reserve(edit self) -> Size {
-  @emit(:leave)
+fn Code.reserve(edit self, frame: Frame) -> Size {
+  @emit(:leave, frame)
   @instructions.size - 1
 }

@@ -1,10 +1,13 @@
 // A plain interpreter for eager programs, to compare the machine and its counts with. It walks the
 // tree, and has no instructions or frames. It frees nothing, but before it makes a pair, a list
-// cell or a delay, it counts those that what's left to run can reach.
+// cell or a delay, it counts those that what's left to run can reach. It lists every call and delay
+// that's under way, and treats a tail call like any other.
 import ./heap { Tally }
 import ./machine { Counts, Run }
 import ./model { NoValue, is_step, max_calls, operate }
-import ./syntax { Constant, DelayId, Expr, Program, Shape }
+import ./plain_trail
+import ./syntax { Constant, DelayId, Expr, FunctionId, Program, Shape }
+import ./trail { Activity, Trail }
 
 type Value = constant(Constant) | joined(Shape, first: Size, second: Size) | delay(Size)
 type Delay = unforced(Expr, DelayId, scope: List<Value>) | running | done(Value)
@@ -19,19 +22,20 @@ type Model {
   most_unforced: Int = 0,
   held: List<Value> = [],  // by whatever is waiting for the expression that's being evaluated
   cells_kept: List<Int> = [],
+  under_way: List<Activity> = [],  // A failure leaves this as it was.
 }
 
 // How a run ends.
-pub type Ending = returned(Run) | failed(NoValue)
+pub type Ending = returned(Run) | failed(NoValue, Trail)
 
 // Runs the program's first function on the machine, and expects it to end as it does here.
 pub fn checked_ending(program: Program, input: Int) -> Ending {
   options = machine.Options { max_calls, collects_always: true }
   ending = Ending.returned(machine.run(program, 0, [input], options)) catch error {
-    :failed(reason_in(error.message))
+    :failed(reason_in(error.message), error.trail)
   }
 
-  expect ending == (Ending.returned(run(program, input)) catch reason { :failed(reason) })
+  expect ending == run(program, input)
   ending
 }
 
@@ -46,15 +50,17 @@ fn reason_in(message: Str) -> NoValue {
   }
 }
 
-fn run(program: Program, input: Int) -> Run {
+fn run(program: Program, input: Int) -> Ending {
   var model = Model {
     program,
     tallies: List.filled(delays_before(program, program.functions.size), Tally {}),
   }
 
-  result = model.evaluate(program.functions[0].body, 0, [:constant(:number(input))])
-  value = model.show(result)
-  Run { value, counts: model.counts(), cells_kept: model.cells_kept }
+  value = model.show(model.call(0, [:constant(:number(input))])) catch reason {
+    return :failed(reason, plain_trail.of(model.under_way))
+  }
+
+  :returned(Run { value, counts: model.counts(), cells_kept: model.cells_kept })
 }
 
 fn Model.counts(self) -> Counts {
@@ -76,6 +82,12 @@ fn delays_in(expr: Expr) -> Size {
 
 fn delays_before(program: Program, function: Size) -> Size {
   program.functions[..function].sum(earlier => delays_in(earlier.body))
+}
+
+fn function_with(program: Program, id: DelayId) -> FunctionId {
+  var function = 0
+  while delays_before(program, function + 1) <= id { function += 1 }
+  function
 }
 
 // How many delays are written before each of the expression's children.
@@ -132,7 +144,6 @@ fn Model.evaluate(edit self, expr: Expr, id: DelayId, scope: [Value]) -> Value {
       }
     }
     :call(function, arguments) => {
-      program = @program
       var values = List<Value>()
       for at, argument in arguments {
         later = arguments[at + 1..].flat_map(other => mentioned(other, scope))
@@ -141,7 +152,7 @@ fn Model.evaluate(edit self, expr: Expr, id: DelayId, scope: [Value]) -> Value {
 
       if @calls == max_calls { fail NoValue.too_many_calls }
       @calls += 1
-      @evaluate(program.functions[function].body, delays_before(program, function), values)
+      @call(function, values)
     }
     :error(message) => fail NoValue.error(message)
     :delay(work) => {
@@ -155,6 +166,14 @@ fn Model.evaluate(edit self, expr: Expr, id: DelayId, scope: [Value]) -> Value {
     }
     :force(inner) => @force(@evaluate(inner, ids[0], scope))
   }
+}
+
+fn Model.call(edit self, function: FunctionId, arguments: [Value]) -> Value {
+  program = @program
+  @under_way.push(:call(function))
+  value = @evaluate(program.functions[function].body, delays_before(program, function), arguments)
+  _ = @under_way.pop()
+  value
 }
 
 fn Model.evaluate_both(
@@ -212,7 +231,10 @@ fn Model.force(edit self, value: Value) -> Value {
   computed = match replace(edit @delays[index], :running) {
     :unforced(work, id, scope) => {
       @tallies[id].computed += 1
-      @evaluate_holding([value], work, id + 1, scope)
+      @under_way.push(:delay_in(function_with(@program, id)))
+      result = @evaluate_holding([value], work, id + 1, scope)
+      _ = @under_way.pop()
+      result
     }
     :done(computed) => computed
     :running => panic("a delay can't refer to itself")

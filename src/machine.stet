@@ -4,6 +4,7 @@ import ./code { Code, Instruction }
 import ./heap { Address, Heap, Tally, Value, Work }
 import ./printer
 import ./syntax { DelayId, FunctionId, Operator, Program, Shape }
+import ./trail { TailCalls, Trail }
 
 pub data Options {
   max_calls: Int? = none,
@@ -27,7 +28,7 @@ pub data Counts {
   tallies: List<Tally>,  // the last three for each DelayId
 }
 
-pub data RunError { message: Text }
+pub data RunError { message: Text, trail: Trail = Trail {} }
 
 // What to go back to when the running function or delay leaves.
 data Caller {
@@ -45,6 +46,7 @@ type Machine {
   heap: Heap,
   stack: List<Value> = [],
   callers: List<Caller> = [],
+  tail_calls: TailCalls = TailCalls(),
   position: Size = 0,  // the next instruction
   base: Size = 0,      // where the running frame starts in the stack
   calls: Size = 0,
@@ -119,11 +121,12 @@ fn Machine.new(program: Program, options: Options) -> Machine {
   Machine { code: compiled, options, heap }
 }
 
-// Names the function whose code failed, unless it was printing that did.
+// Names the function whose code failed and what led there, unless it was printing that failed.
 fn Machine.located(self, error: RunError, program: Program) -> RunError {
   if @callers.is_empty() { return error }
-  name = program.functions[@code.function_at(@position - 1)].name
-  RunError { message: "in `{name}`: {error.message}" }
+  name = program.functions[@code.activities[@position - 1].function()].name
+  outer = @callers[1..].map(caller => @code.activities[caller.position - 1])
+  RunError { message: "in `{name}`: {error.message}", trail: @tail_calls.trail(outer) }
 }
 
 fn Machine.counts(self) -> Counts {
@@ -188,6 +191,7 @@ inline fn Machine.step(edit self, instruction: Instruction) {
     }
     :tail_call(function, arguments) => {
       @count_call()
+      @tail_calls.note(@callers.size - 1, @code.activities[@position - 1])
       @stack.remove_range(@base, @stack.size - arguments)
       @position = @code.entries[function]
     }
@@ -316,6 +320,7 @@ fn Machine.leave(edit self) {
 
   value = @pop()
   caller = @callers.pop() else panic("code only runs in a frame")
+  @tail_calls.finish(@callers.size)
   if caller.delay is some(address) { @heap.finish(address, value) }
   @stack.truncate(@base)
   @stack.push(value)

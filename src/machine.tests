@@ -1,6 +1,8 @@
+import random
 import ./eager_model
 import ./parser
 import ./samples
+import ./trail { Line }
 
 fn ran(source: Str) -> Run { run(parser.parse(source, :eager), 0, [], Options {}) }
 
@@ -121,6 +123,7 @@ test "a run stops at its limit on calls" {
   expect run(program, 0, [3], Options { max_calls: 3 }).value == "0"
   expect run(program, 0, [4], Options { max_calls: 3 }) fails RunError {
     message: "in `f`: stopped after 3 calls",
+    trail: Trail { lines: [Line { activity: :call(0), count: 3 }], more: 0 },
   }
 }
 
@@ -135,4 +138,47 @@ test "many of the random eager programs return a value, and leave a delay unforc
   expect endings.count(ending => {
     ending is :returned(run) and 0 < run.counts.delays_computed < run.counts.delays_created
   }) > 300
+}
+
+// Each function may call any other, in tail position or not, at once or in a delay. Some of the
+// calls return, and the rest go on to a failure far from `f0`.
+fn chain_program(seed: u64) -> Program {
+  var rng = random.new(seed), source = "fun f0(n) = f1(n)"
+  count = 1 + rng.below(4)
+  for id in 1..=count {
+    var arms = List<Text>()
+    for _ in 0..3 {
+      call = "f{1 + rng.below(count)}(n - 1)"
+      arms.push(match rng.below(12) {
+        0 => "1 + {call}"
+        1 => "force(delay({call}))"
+        2 => "force(delay(force(delay({call} + 1))))"
+        3 => "let _ = f{1 + rng.below(count)}(n % 3 - 100) in {call}"
+        else => call
+      })
+    }
+
+    source.add("""
+       fun f{id}(n) = if n == 0 then error("end") else if n < -110 then 0
+        else if n % 3 == 0 then {arms[0]} else if n % 3 == 1 then {arms[1]} else {arms[2]}
+      """)
+  }
+
+  parser.parse(source, :eager)
+}
+
+test "a long way to a failure has the trail that a plain interpreter gives" (seed: u64, input: u8) {
+  expect eager_model.checked_ending(chain_program(seed), input % 100) is :failed(_, _)
+}
+
+test "many of those trails are cut short, have a delay, or have a line that's repeated" {
+  trails = List.filled_by(300, seed => {
+    :failed(_, found) =
+      eager_model.checked_ending(chain_program(u64(seed)), 60) else panic("it fails")
+    found
+  })
+
+  expect trails.count(found => found.more > 20) > 100
+  expect trails.count(found => found.lines.any(line => line.activity is :delay_in(_))) > 100
+  expect trails.count(found => found.lines.any(line => line.count > 1)) > 100
 }

@@ -69,7 +69,7 @@ spec fn is_meant(ending: Ending, meaning: Answer?) -> Bool {
   if meaning is some(answer) and is_printable(answer) {
     ending is :returned(run) and run.value.bytes == text_of(answer)
   } else {
-    ending is :failed(_)
+    ending is :failed(_, _)
   }
 }
 
@@ -81,7 +81,7 @@ type Seed = Int where 0 <= it < 1_000
 fn sample(seed: Seed, dialect: Dialect, has_marks: Bool) -> Sample {
   spec trial = Trial { function: 0, inputs: [:number(2)], fuel: 100 }
   tested claim succeeds
-    and if result.ending != :failed(:too_many_calls) {
+    and if result.ending is not :failed(:too_many_calls, _) {
       match dialect {
         :lazy => is_meant(result.ending, lazy_answer(result.program, trial))
         :eager => is_meant(result.ending, eager_answer(result.program, trial))

@@ -10,6 +10,12 @@ const max_lines = 10
 // A call of a function, or a delay that's written in one.
 pub type Activity = call(FunctionId) | delay_in(FunctionId)
 
+pub fn Activity.function(self) -> FunctionId {
+  match self {
+    :call(function) | :delay_in(function) => function
+  }
+}
+
 pub data Line { activity: Activity, count: Size }
 
 // What's under way, from the inside out. `more` counts the calls and delays that have no line.

@@ -90,7 +90,9 @@ fn compare_with_model(program: Program, input: Int) -> Int? {
   analyzed_ending = run_printed(analysis, input)
   lazy = model.run(program, input) catch reason {
     // The analysis may bring another failure forward, but it can't make a value appear.
-    expect plain_ending == :failed(reason) and analyzed_ending is :failed(_)
+    expect plain_ending is :failed(found, _)
+      and found == reason
+      and analyzed_ending is :failed(_, _)
     return none
   }
 
