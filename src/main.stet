@@ -38,14 +38,16 @@ table Problem | exit_code: u8 {
   lost_output | 3
 }
 
-data Failure { problem: Problem, message: Text }
+data Failure { problem: Problem, message: Text, details: List<Text> = [] }
 
 data Source { text: Text, parsed: Parsed }
 
 fn main() -> u8 {
   command = cli.read<Command>("needful") catch e { return cli.report(e) }
   perform(command) catch failure {
-    return io.report(failure.problem.exit_code, "needful: {system.unquoted_line(failure.message)}")
+    Log.line("needful: {system.unquoted_line(failure.message)}")
+    for line in failure.details { io.print_error(line) }
+    return failure.problem.exit_code
   }
 
   0
@@ -129,7 +131,7 @@ fn print_delays(source: Source, numbers: [Int], options: CompileOptions, limits:
   print(
     report.sites_table(source.text, eager, sites.find(eager, place_offsets), ended.counts.tallies)
   )
-  if ended.error is some(error) { fail Failure { problem: :program, message: error.message } }
+  if ended.error is some(error) { fail run_failure(eager, error) }
 }
 
 fn load(file: cli.FileOrDash, dialect: Dialect) -> Source {
@@ -168,9 +170,12 @@ fn no_main() -> Failure {
 }
 
 fn run(program: Program, entry: FunctionId, numbers: [Int], limits: Limits) -> machine.Run {
-  machine.run(program, entry, numbers, limits.options()) catch e {
-    fail Failure { problem: :program, message: e.message }
-  }
+  machine.run(program, entry, numbers, limits.options()) catch e { fail run_failure(program, e) }
+}
+
+fn run_failure(program: Program, error: machine.RunError) -> Failure {
+  details = report.trail_lines(program, error.trail)
+  Failure { problem: :program, message: error.message, details }
 }
 
 fn Limits.options(self) -> machine.Options { machine.Options { max_calls: @max_calls } }

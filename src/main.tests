@@ -8,6 +8,10 @@ fn failure(exit_code: u8, message: Str) -> CommandResult {
   CommandResult { exit_code, stderr: "needful: {message}\n" }
 }
 
+fn failed_run(message: Str, details: [Str]) -> CommandResult {
+  failure(1, message + details.map(line => "\n  {line}").join(""))
+}
+
 const sum = """
   fun main(n) = sum(upto(1, n), 0)
   fun upto(low, high) = if low > high then [] else low :: upto(low + 1, high)
@@ -90,7 +94,7 @@ test "report gives the error that the lazy program has" with scenarios {
   source = "fun main() = f(spin())  fun f(x) = error(\"first\") + x  fun spin() = spin()"
   with_tool(() => {
     result = run_command("report -", input: source)
-    expect result.exit_code == 1 and result.stderr == "needful: in `f`: first\n"
+    expect result.exit_code == 1 and result.stderr == "needful: in `f`: first\n  from `main`\n"
     expect result.stdout.contains("fun main() = f(spin())")
   })
 }
@@ -102,7 +106,8 @@ test "report runs `main` wherever it stands, and stops at its limit on calls" wi
 
     stopped = run_command("report - 3 --max-calls 3", input: source)
     expect stopped.exit_code == 1
-    expect stopped.stderr == "needful: in `count`: stopped after 3 calls\n"
+    expect stopped.stderr
+      == "needful: in `count`: stopped after 3 calls\n  from `count` (2 times)\n  from `main`\n"
     expect stopped.stdout.ends_with("written in the program                 1              0\n")
   })
 }
@@ -310,8 +315,13 @@ test "delays gives the counts so far when the run is stopped" with scenarios {
 
     """
   with_tool(() => {
-    expect run_command("delays - --max-calls 2000", input: source)
-      == CommandResult { ..failure(1, "in `loop`: stopped after 2,000 calls"), stdout: expected }
+    expect run_command("delays - --max-calls 2000", input: source) == CommandResult {
+      ..failed_run("in `loop`: stopped after 2,000 calls", [
+        "from `loop` (1,999 times)",
+        "from `main`",
+      ]),
+      stdout: expected,
+    }
   })
 }
 
@@ -437,7 +447,259 @@ test "a mistake in a program exits with 1" with scenarios {
     expect run_command("run -", input: "fun main() = error(\"oh no\")")
       == failure(1, "in `main`: oh no")
     expect run_command("run - --max-calls 9", input: "fun main() = main()")
-      == failure(1, "in `main`: stopped after 9 calls")
+      == failed_run("in `main`: stopped after 9 calls", ["from `main` (9 times)"])
+  })
+}
+
+test "an error is followed by the calls and delays that led to it" with scenarios {
+  source = """
+    fun main() = total(seconds([[1, 2], [3, 4], [5]]), 0)
+
+    fun head(xs) =
+      case xs of
+      | [] -> error("empty list")
+      | x :: _ -> force(x)
+
+    fun tail(xs) =
+      case xs of
+      | [] -> error("empty list")
+      | _ :: r -> force(r)
+
+    fun second(xs) = head(tail(xs))
+
+    fun seconds(rows) =
+      case rows of
+      | [] -> []
+      | row :: rest -> delay(second(force(row))) :: delay(seconds(force(rest)))
+
+    fun total(xs, sum) =
+      case xs of
+      | [] -> sum
+      | x :: r -> total(force(r), sum + force(x))
+    """
+  stderr = """
+    needful: in `head`: empty list
+      from `second`
+      from a delay in `seconds`
+      from `total` (3 times)
+      from `main`
+
+    """
+  with_tool(() => {
+    expect run_command("run -", input: source) == CommandResult { exit_code: 1, stderr }
+  })
+}
+
+test "report says what led to the error in the translation without the analysis" with scenarios {
+  source = """
+    fun main() = total(seconds([[1, 2], [3, 4], [5]]), 0)
+    fun head(xs) = case xs of [] -> error("empty list") | x :: _ -> x
+    fun tail(xs) = case xs of [] -> error("empty list") | _ :: r -> r
+    fun second(xs) = head(tail(xs))
+    fun seconds(rows) = case rows of [] -> [] | row :: rest -> second(row) :: seconds(rest)
+    fun total(xs, sum) = case xs of [] -> sum | x :: r -> total(r, sum + x)
+    """
+  stdout = """
+    Needs
+      main()          needs nothing
+      head(xs)        needs xs
+      tail(xs)        needs xs
+      second(xs)      needs xs
+      seconds(rows)   needs rows
+      total(xs, sum)  needs xs, sum
+
+    Eager program
+      fun main() = total(seconds([[1, 2], [3, 4], [5]]), 0)
+
+      fun head(xs) =
+        case xs of
+        | [] -> error("empty list")
+        | x :: _ -> force(x)
+
+      fun tail(xs) =
+        case xs of
+        | [] -> error("empty list")
+        | _ :: r -> force(r)
+
+      fun second(xs) = head(tail(xs))
+
+      fun seconds(rows) =
+        case rows of
+        | [] -> []
+        | row :: rest -> delay(second(force(row))) :: delay(seconds(force(rest)))
+
+      fun total(xs, sum) =
+        case xs of
+        | [] -> sum
+        | x :: r -> total(force(r), sum + force(x))
+
+    Delays                    without analysis  with analysis
+      written in the program                 5              2
+
+    """
+  stderr = """
+    needful: in `head`: empty list
+      from `second`
+      from a delay in `seconds`
+      from a delay in `total`
+      from `total` (4 times)
+      from `main`
+
+    """
+  with_tool(() => {
+    expect run_command("report -", input: source) == CommandResult { exit_code: 1, stdout, stderr }
+  })
+}
+
+test "lines in a row become one, and calls that have finished have none" with scenarios {
+  source = """
+    fun main(n) = outer(twice(0), down(twice(n) / 2))
+    fun twice(n) = n + n
+    fun outer(a, b) = a + b
+    fun down(n) = if n == 0 then 1 / n else if n % 3 == 0 then 1 + down(n - 1) else down(n - 1)
+    """
+  stderr = """
+    needful: in `down`: division by zero
+      from `down` (1,500 times)
+      from `main`
+
+    """
+  with_tool(() => {
+    expect run_command("run - 1500", input: source) == CommandResult { exit_code: 1, stderr }
+  })
+}
+
+test "ten lines leave nothing out" with scenarios {
+  source = """
+    fun main(n) = even(n)
+    fun even(n) = if n == 0 then error("ran out") else odd(n - 1)
+    fun odd(n) = if n == 0 then error("ran out") else even(n - 1)
+    """
+  stderr = """
+    needful: in `odd`: ran out
+      from `even`
+      from `odd`
+      from `even`
+      from `odd`
+      from `even`
+      from `odd`
+      from `even`
+      from `odd`
+      from `even`
+      from `main`
+
+    """
+  with_tool(() => {
+    expect run_command("run - 9", input: source) == CommandResult { exit_code: 1, stderr }
+  })
+}
+
+test "what comes after ten lines is counted in calls" with scenarios {
+  source = """
+    fun main(n) = wait(5, n)
+    fun wait(k, n) = if k == 0 then ping(2, n) else wait(k - 1, n)
+    fun ping(k, n) = if k > 0 then ping(k - 1, n) else pong(n)
+    fun pong(n) = if n == 0 then error("ran out") else ping(2, n - 1)
+    """
+  stderr = """
+    needful: in `pong`: ran out
+      from `ping` (3 times)
+      from `pong`
+      from `ping` (3 times)
+      from `pong`
+      from `ping` (3 times)
+      from `pong`
+      from `ping` (3 times)
+      from `pong`
+      from `ping` (3 times)
+      from `pong`
+      and 70 more
+
+    """
+  with_tool(() => {
+    expect run_command("run - 20", input: source) == CommandResult { exit_code: 1, stderr }
+  })
+}
+
+test "delays says what led to the error, after its table" with scenarios {
+  source = """
+    fun main(n) = case go(n, (1 / 0, 0)) of (s, c) -> s / c
+    fun go(n, acc) = if n == 0 then acc else case acc of (s, c) -> go(n - 1, (s + n, c + 1))
+    """
+  stdout = """
+    at    in    for               created  computed  most unforced
+    2:75  go    first of a pair     1,000     1,000          1,000
+    2:82  go    second of a pair    1,000         0          1,000
+    1:27  main  first of a pair         1         1              1
+
+    """
+  stderr = """
+    needful: in `main`: division by zero
+      from a delay in `go` (1,000 times)
+      from `main`
+
+    """
+  with_tool(() => {
+    expect run_command("delays - 1000", input: source)
+      == CommandResult { exit_code: 1, stdout, stderr }
+  })
+}
+
+test "a refused call isn't under way, and nor is `main` while its value is finished"
+    with scenarios {
+  source = """
+    fun main() = [1, delay(start(0))]
+    fun start(n) = spin(n)
+    fun spin(n) = spin(n + 1)
+    """
+  stderr = """
+    needful: in `spin`: stopped after 6 calls
+      from `spin` (4 times)
+      from `start`
+      from a delay in `main`
+
+    """
+  with_tool(() => {
+    expect run_command("run - --max-calls 6", input: source)
+      == CommandResult { exit_code: 1, stderr }
+  })
+}
+
+test "a failure with nothing else under way has no more lines" with scenarios {
+  source = """
+    fun main() = make(check(0))
+    fun check(n) = n
+    fun make(n) = (1, delay(10 / n))
+    """
+  stderr = """
+    needful: in `make`: division by zero
+
+    """
+  with_tool(() => {
+    expect run_command("run -", input: source) == CommandResult { exit_code: 1, stderr }
+  })
+}
+
+test "two delays in one function share a line, and a call of it has its own" with scenarios {
+  source = """
+    fun main() = f(1) + 1
+    fun f(n) = if n == 0 then force(delay(force(delay(1 + force(delay(1 / n)))))) else f(n - 1)
+    """
+  with_tool(() => {
+    expect run_command("run -", input: source) == failed_run("in `f`: division by zero", [
+      "from a delay in `f` (2 times)",
+      "from `f` (2 times)",
+      "from `main`",
+    ])
+  })
+}
+
+test "the last line counts one call, or thousands" with scenarios {
+  source = "fun main(n) = 1 / n + other(n - 1)  fun other(n) = 1 / n + main(n - 1)"
+  with_tool(() => {
+    for (n, last) in [(10, "  from `main`"), (11, "  and 1 more"), (1_244, "  and 1,234 more")] {
+      expect run_command("run - {n}", input: source).stderr.lines().last() == last
+    }
   })
 }
 

@@ -1,4 +1,5 @@
-// The text that tells a person what the analysis found, what it saved, and which delays pile up.
+// The text that tells a person what the analysis found, what it saved, which delays pile up, and
+// how a failing run got there.
 import scan
 import unicode
 import ./heap { Tally }
@@ -7,6 +8,7 @@ import ./needs { Analysis }
 import ./printer
 import ./sites { Site }
 import ./syntax { Expr, FunctionId, Program }
+import ./trail { Trail }
 
 // The same thing for each of the two translations.
 pub data Both<T> { plain: T, analyzed: T }
@@ -102,4 +104,17 @@ fn positions(source: Str, offsets: [Size]) -> Map<Size, scan.Position> {
   }
 
   found
+}
+
+// The lines that follow a run's error.
+pub fn trail_lines(program: Program, trail: Trail) -> List<Text> {
+  var lines = trail.lines.map(line => {
+    name = program.functions[line.activity.function()].name
+    kind = if line.activity is :delay_in(_) { "a delay in " } else { "" }
+    times = if line.count > 1 { " ({line.count.with_commas()} times)" } else { "" }
+    "  from {kind}`{name}`{times}"
+  })
+
+  if trail.more > 0 { lines.push("  and {trail.more.with_commas()} more") }
+  lines
 }
