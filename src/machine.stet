@@ -70,6 +70,9 @@ type Machine {
     }
   }
 
+  // No call or delay is waiting on a frame that has left.
+  claim @tail_calls.is_within(@callers.size)
+
 // Calls a function, and forces every part of its value to print it.
 pub fn run(program: Program, function: FunctionId, inputs: [Int], options: Options) -> Run {
   var value = ""
