@@ -124,7 +124,6 @@ pub inline fn TailCalls.finish(edit self, frame: Size) {
 
   while @streaks.last() is some(last) and last.frame == frame {
     invariant @streaks.size <= (old @streaks).size and @streaks == (old @streaks)[..@streaks.size]
-    invariant every at in @streaks.size..(old @streaks).size { (old @streaks)[at].frame == frame }
 
     _ = @streaks.pop()
   }
@@ -146,7 +145,6 @@ pub fn TailCalls.trail(self, outer: [Activity]) -> Trail {
   var trail = Trail {}, streak = @streaks.size, frame = outer.size
   spec var done = 0
   while streak > 0 or frame > 0 {
-    invariant 0 <= streak <= @streaks.size and 0 <= frame <= outer.size
     invariant every at in 0..streak { @streaks[at].frame <= frame }
     invariant every at in streak..@streaks.size { @streaks[at].frame >= frame }
     invariant trail.describes(all, done)
@@ -160,19 +158,16 @@ pub fn TailCalls.trail(self, outer: [Activity]) -> Trail {
       }
     }
 
-    spec before = trail
     if streak > 0 and @streaks[streak - 1].frame == frame {
       streak -= 1
       count = @streaks[streak].end - @count_before(streak)
       trail.add(@streaks[streak].activity, count)
       proof streak_comes_next(@streaks, @waiters, outer[..frame], streak, all, done)
-      proof adding_describes(before, trail, @streaks[streak].activity, count, all, done)
       spec done += count
     } else {
       proof frame_comes_next(@streaks, @waiters, outer[..frame], streak, all, done)
       frame -= 1
       trail.add(outer[frame], 1)
-      proof adding_describes(before, trail, outer[frame], 1, all, done)
       spec done += 1
     }
   }

@@ -43,11 +43,7 @@ proof fn waiters_come_next(waiters: [Waiter], outer: [Activity], from: Int, to: 
   claim to - from <= all.size and all[to - from..] == under_way(waiters[..from], outer)
   claim every at in 0..to - from { all[at] == waiters[to - 1 - at].activity }
 
-  if from < to {
-    waiters_come_next(waiters, outer, from, to - 1)
-    prove waiters[..to][..to - 1] == waiters[..to - 1]
-    prove all == [waiters[to - 1].activity] + under_way(waiters[..to - 1], outer)
-  }
+  if from < to { waiters_come_next(waiters, outer, from, to - 1) }
 }
 
 proof fn streak_comes_next(
@@ -88,41 +84,6 @@ proof fn frame_comes_next(
 
   claim done < all.size and all[done] == outer[outer.size - 1]
   claim all[done + 1..] == under_way(left, outer[..outer.size - 1])
-
-  prove under_way(left, outer) == [outer[outer.size - 1]] + under_way(left, outer[..outer.size - 1])
-}
-
-// Activities that won't be shown don't have to be alike.
-proof fn adding_describes(
-  before: Trail,
-  after: Trail,
-  activity: Activity,
-  count: Int,
-  all: [Activity],
-  done: Int,
-) {
-  require before.describes(all, done),
-    count > 0,
-    0 <= done,
-    done + count <= all.size,
-    all[done] == activity
-
-  spec size = before.lines.size
-  spec is_alike = before.more == 0 and size > 0 and before.lines[size - 1].activity == activity
-
-  require (not is_alike and size == 10) or every at in done..done + count { all[at] == activity }
-  require if not is_alike and size == 10 {
-    after.lines == before.lines and after.more == before.more + count
-  } else {
-    kept = if is_alike { size - 1 } else { size }
-    after.more == before.more
-      and after.lines.size == kept + 1
-      and after.lines[..kept] == before.lines[..kept]
-      and after.lines[kept].activity == activity
-      and after.lines[kept].count == count + if is_alike { before.lines[kept].count } else { 0 }
-  }
-
-  claim after.describes(all, done + count)
 }
 
 proof fn is_counted(streaks: [Streak], count: Int, k: Int) {
@@ -160,7 +121,5 @@ proof fn removing_hidden(streaks: [Streak], waiters: [Waiter]) {
     if start(streaks, from) <= k < streaks[from + 10].end {
       waiters[k].frame == streaks[from].frame
     }
-  } by {
-    is_counted(streaks, streaks.size, k)
   }
 }
