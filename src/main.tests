@@ -397,6 +397,22 @@ test "delays has a row for each delay that compile writes, and they add up to re
   })
 }
 
+test "report and delays say just what `run` says of the translation that failed" (
+  seed: u64,
+  has_marks: Bool,
+) with scenarios {
+  source = printer.program_text(samples.program(seed, :lazy, has_marks))
+  with_tool(() => {
+    for option in [" --no-analysis", ""] {
+      eager = run_command("compile -{option}", input: source).stdout
+      stderr = run_command("run - 3 --max-calls 500", input: eager).stderr
+      expect run_command("delays - 3 --max-calls 500{option}", input: source).stderr == stderr
+      if option.is_empty() { continue }
+      expect run_command("report - 3 --max-calls 500", input: source).stderr == stderr
+    }
+  })
+}
+
 test "what compile prints can be run" with scenarios {
   with_tool(() => {
     analyzed = run_command("compile -", input: sum).stdout
