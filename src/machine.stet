@@ -315,7 +315,7 @@ fn Machine.push_frame(edit self, size: Size, delay: Address?) {
   @base = @stack.size - size
 }
 
-fn Machine.leave(edit self) {
+inline fn Machine.leave(edit self) {
   // When a delay's code ends, the delay remembers the value that its forcer gets.
   claim if (old @callers).last() is some(caller) and caller.delay is some(address) {
     @heap.remembered(address) == (old @stack).last() and @stack.last() == (old @stack).last()
