@@ -44,6 +44,35 @@ A program that never ends, or whose value is an endless list, runs until it's in
 runs out, unless you pass `--max-calls N`. The exit code is 1 for a mistake in a program or a run that
 fails, 2 for a wrong command line or a file that can't be read, and 3 if output was lost.
 
+## How a failing run got there
+When a run fails or is stopped, the error is followed by what led to it, on standard error:
+
+    tmp/needful compile examples/seconds.lazy | tmp/needful run -
+
+```text
+needful: in `head`: empty list
+  from `second`
+  from a delay in `seconds`
+  from `total` (3 times)
+  from `main`
+```
+
+The error's own line stands for the innermost call or delay that's under way, and the others follow
+from the inside out. A call is under way from when its body starts until it has its value, even if all
+that it has left to do is another call. A call that `--max-calls` refused never started. A delay is
+under way while it's being computed, and is named by the function that it's written in. The next line
+is whatever forced it, so here `total` asked for an item that `seconds` had put off. There's no next
+line if it was forced to finish the value that `main` had already returned.
+
+Lines in a row that would be the same become one. There are at most ten, and then a line such as
+`and 1,234 more` counts the calls and delays that were left out. `run`, `delays` and `report` all give
+these lines, for the eager program whose run failed. For `report`, that's the translation without the
+analysis.
+
+A loop of tail calls still takes the same memory however long it runs. A deep recursion takes more if
+its levels also make tail calls: about 24 bytes a level for each line that those would fill, and at
+most 20 times that.
+
 ## Finding and stopping a leak
 examples/mean.lazy averages a list, with a pair as its accumulator. For a million numbers it takes
 200 MB, and `report` says that two million delays are unforced at once. `delays` says which:
@@ -156,6 +185,11 @@ Throughout a run of the machine:
 - The next collection isn't due until there has been an allocation for each thing that this one
   looked at. Until then the heap can only grow to twice what's in use, plus a cell for each entry in
   the machine's stacks and 10,000 more. That the machine collects when it's due is only tested.
+- The lines after an error are just those that a full list of the unfinished calls and delays would
+  give: in order, with each row of the same line made one, and cut short only after ten. Each but the
+  innermost is counted once. That's so although at most 20 records of tail calls are kept for each level
+  of recursion, and none for a level that has returned. That the machine notes every tail call, and
+  names the right call or delay there and at each level, is only tested, as is the lines' text.
 
 These proofs start at the parser's tree and stop at the translation's. They don't say that the
 machine computes what that tree means, or that its instructions never jump into a delay's code or
@@ -178,6 +212,8 @@ names that hide each other, nested pairs and lists, marks, and planted mistakes.
   would have been computed.
 - `delays` has to have a row for each delay that `compile` prints, at a position where the lazy program
   has that expression. Its rows have to add up to `report`'s counts, with the analysis and without.
+- A run that fails has to name the same calls and delays as that eager interpreter, which lists all
+  that are under way. `report` and `delays` have to say what `run` says of the translation.
 - Before each allocation, a collection has to keep exactly as many pairs, list cells and delays as
   that interpreter finds that what's left to run can reach.
 - The meaning that the proofs use has to give what the machine prints, and no value where that fails.
