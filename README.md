@@ -154,46 +154,51 @@ calls. Programs that were built to be slow take about 2 seconds at 1,000 paramet
 or 2 seconds when one function calls 8,000 others and 7 when it calls 16,000.
 
 ## What's proved
+### Of the translation
 src/meaning.stet says what lazy and eager programs mean. By that meaning, with the analysis or
 without it:
-- If a lazy program returns a value, its translation returns the same value. If it fails or never
-  ends, its translation has no value either.
+- If a lazy program returns a value, its translation returns the same value.
+- If it fails or never ends, its translation has no value either. It may not fail in the same way:
+  with the analysis, a program that stops at `error(…)` may give another error, or never end.
 - An argument or a `let` is evaluated early only if it's marked or the analysis finds it needed, and
   the call or the `let` can't return without it. A marked one is always evaluated early.
 - A program with marks that returns a value returns the same one with its marks erased.
-- The program that `compile`, `report` and `delays` translate is the one that the parser gave them,
-  and the translation that `report` runs for its counts "with analysis" is the one that it gives the
-  printer.
+- Given two numbers, an operator gives the exact answer. It fails only on division by zero, or if that
+  answer doesn't fit. Anything but a number is an error, even for `==`.
+
+It's also proved that `compile`, `report` and `delays` translate the program that the parser gave them,
+and that `report` counts "with analysis" on the same translation that it prints.
 
 The parser reads `(!s, c) -> e` as `(s, c) -> let !s = s in e`, and these proofs are about that `let`.
 That it does so, and that `let s = s` changes nothing, is only tested.
 
-An operator gives the exact answer. It fails only on division by zero, or if that answer doesn't fit.
-
-Throughout a run of the machine:
-- The heap hands out each delay's work at most once, and the machine starts a delay only then, with
-  its own code and variables. That work can't end without the delay remembering its value, and
-  forcing it again gives that and runs nothing.
+### Of a run
+Eager programs are run by a small machine, which keeps each pair, list cell and delay in a cell of
+memory, and collects the garbage from time to time.
+- A delay is started at most once, with its own code and variables. When it ends it remembers its
+  value, and forcing it again gives that and runs nothing.
 - The created and computed counts of the written delays add up to the run's own. That each is
   counted in the right row of `delays` is only tested.
-- A garbage collection leaves unchanged all that the machine can still reach, and frees the cells
-  that its roots don't lead to. No value in the machine points at a freed cell, and nothing new is
-  put in a cell that's in use.
-- Before a collection, each value on the stack is either left as it is or forgotten. That it's the
-  right ones that are forgotten is only tested, apart from one step: searching just a variable's last
-  uses gives the same answer as searching them all.
-- The next collection isn't due until there has been an allocation for each thing that this one
-  looked at. Until then the heap can only grow to twice what's in use, plus a cell for each entry in
-  the machine's stacks and 10,000 more. That the machine collects when it's due is only tested.
-- The lines after an error are just those that a full list of the unfinished calls and delays would
-  give: in order, with each row of the same line made one, and cut short only after ten. Each but the
-  innermost is counted once. That's so although at most 20 records of tail calls are kept for each level
-  of recursion, and none for a level that has returned. That the machine notes every tail call, and
-  names the right call or delay there and at each level, is only tested, as is the lines' text.
+- A collection first forgets some variables. It leaves unchanged every other value that the run holds,
+  and all that those lead to. No value ever points at a freed cell, and no cell in use is overwritten.
+- A collection frees every cell that can't be reached from the values that it's told to keep. That it's
+  told to keep no others, and that the right variables are forgotten, is only tested.
+- Collections are spaced out. Before the next is due, the run has to fill as many cells as are in use,
+  and one more for each entry in the machine's stacks. That doesn't count the variables inside a delay,
+  so collecting is slower when many delays each hold thousands.
+- Until the next is due, the number of cells can only grow to twice those in use, plus one for each of
+  those entries and 10,000 more. It never shrinks. That the machine collects when it's due is only
+  tested.
+- The lines after an error list the calls and delays that the machine has recorded as under way: in
+  order, with repeats in a row made one, and cut short only after ten. Each but the innermost is counted
+  once. That it records the right ones is only tested, as is the lines' text.
+- For those lines, at most 20 records of tail calls are kept for each level of recursion, and none for
+  a level that has returned.
 
-These proofs start at the parser's tree and stop at the translation's. They don't say that the
-machine computes what that tree means, or that its instructions never jump into a delay's code or
-repeat any. Apart from the arithmetic's, they don't rule out a crash.
+### Where the proofs stop
+They don't cover reading a program's text or printing one. They don't say that the machine computes
+what a program means, or that it never does a delay's work by some other route than forcing it. So the
+value that a run prints is only tested. Apart from the arithmetic's, they don't rule out a crash.
 
 ## What's checked on every run
 The search for what's needed isn't proved, so its answer goes through a proved check. `report` also
