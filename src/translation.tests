@@ -56,6 +56,9 @@ const walks = """
   fun upto(a, b) = if a > b then [] else a :: upto(a + 1, b)
   fun sum(xs, t) = case xs of [] -> t | x :: r -> sum(r, t + x)
   fun mean(xs, acc) = case acc of (!s, !c) -> case xs of [] -> s / c | x :: r -> mean(r, (s + x, c + 1))
+  fun keep(n, xs) = case xs of [] -> [] | x :: r -> append(if x == n then [x] else [], keep(n, r))
+  fun append(a, b) = case a of [] -> b | x :: r -> x :: append(r, b)
+  fun choose(c, a, b) = if c then a else b
   """
 
 // Returns the most cells that are in use at once, when `main` has this body and is given `n`.
@@ -80,6 +83,11 @@ test "a list that's walked once takes no more memory when it's long, whether or 
 
 test "a pair that's carried along takes no more memory on a long walk, once its parts are marked" {
   expect most_kept("mean(upto(1, n), (0, 0))", 200) == most_kept("mean(upto(1, n), (0, 0))", 5)
+}
+
+test "a chain of delays that each end by forcing the next takes no more memory when it's long" {
+  body = each("sum(keep(n, upto(1, n)), 0)", "choose(n == 0, 0, main(n - 1))")
+  expect most_kept(body, 100) == most_kept(body, 5)
 }
 
 // Checks every rule on one program. Returns the delays that the analysis saved, or none if

@@ -19,6 +19,22 @@ at    in    for                  created    computed  most unforced
 6:53  go    second of a pair  10,000,000  10,000,000              1
 END
 
+# A filter that's written with `append` is one chain of five million delays.
+cat > in.lazy <<END
+fun main(n) = len(keep(n, upto(1, n)), 0)
+fun keep(n, xs) = case xs of [] -> [] | x :: r -> append(if x == n then [x] else [], keep(n, r))
+fun append(a, b) = case a of [] -> b | x :: r -> x :: append(r, b)
+fun upto(a, b) = if a > b then [] else a :: upto(a + 1, b)
+fun len(xs, t) = case xs of [] -> t | _ :: r -> len(r, t + 1)
+END
+"$PROGRAM" delays in.lazy 5000000 > out
+diff out - <<END
+at    in      for                     created   computed  most unforced
+2:86  keep    argument b of append  5,000,000  5,000,000              1
+3:55  append  rest of a list                1          1              1
+4:45  upto    rest of a list        5,000,000  5,000,000              1
+END
+
 # 200,000 delays are on one line, and the last begins 7 characters before its 18 closing parentheses.
 awk '
   function pairs(count,  half) {
