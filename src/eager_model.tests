@@ -1,7 +1,8 @@
 // A plain interpreter for eager programs, to compare the machine and its counts with. It walks the
 // tree, and has no instructions or frames. It frees nothing, but before it makes a pair, a list
 // cell or a delay, it counts those that what's left to run can reach. It lists every call and delay
-// that's under way, and treats a tail call like any other.
+// that's under way, and treats a tail call like any other. Of a chain of delays that each end by
+// forcing the next, only the first is held for its value, and the others lead to that one.
 import ./heap { Tally }
 import ./machine { Counts, Run }
 import ./model { NoValue, is_step, max_calls, operate }
@@ -12,10 +13,14 @@ import ./trail { Activity, Trail }
 type Value = constant(Constant) | joined(Shape, first: Size, second: Size) | delay(Size)
 type Delay = unforced(Expr, DelayId, scope: List<Value>) | running | done(Value)
 
+// What becomes of an expression's value.
+type Fate = used | ends_chain(first: Size)
+
 type Model {
   program: read Program,
   parts: List<Value> = [],
   delays: List<Delay> = [],
+  firsts: Map<Size, Size> = Map(),  // for each delay that was forced as the next in a chain
   tallies: List<Tally>,
   calls: Size = 0,
   steps: Size = 0,
@@ -56,7 +61,7 @@ fn run(program: Program, input: Int) -> Ending {
     tallies: List.filled(delays_before(program, program.functions.size), Tally {}),
   }
 
-  value = model.show(model.call(0, [:constant(:number(input))])) catch reason {
+  value = model.show(model.call(0, [:constant(:number(input))], :used)) catch reason {
     return :failed(reason, plain_trail.of(model.under_way))
   }
 
@@ -102,7 +107,7 @@ fn child_ids(expr: Expr, id: DelayId) -> List<DelayId> {
 }
 
 // `id` is how many delays are written before the expression.
-fn Model.evaluate(edit self, expr: Expr, id: DelayId, scope: [Value]) -> Value {
+fn Model.evaluate(edit self, expr: Expr, id: DelayId, scope: [Value], fate: Fate) -> Value {
   ids = child_ids(expr, id)
   if is_step(expr) { @steps += 1 }
   match expr {
@@ -117,11 +122,16 @@ fn Model.evaluate(edit self, expr: Expr, id: DelayId, scope: [Value]) -> Value {
       later = mentioned(if_true, scope) + mentioned(if_false, scope)
       :constant(:truth(truth)) =
         @evaluate_holding(later, condition, ids[0], scope) else fail NoValue.wrong_kind
-      if truth { @evaluate(if_true, ids[1], scope) } else { @evaluate(if_false, ids[2], scope) }
+      if truth {
+        @evaluate(if_true, ids[1], scope, fate)
+      } else {
+        @evaluate(if_false, ids[2], scope, fate)
+      }
     }
     :bind(_, value, body) => {
+      if body == :variable(scope.size) { return @evaluate(value, ids[0], scope, fate) }
       bound = @evaluate_holding(mentioned(body, scope), value, ids[0], scope)
-      @evaluate(body, ids[1], scope + [bound])
+      @evaluate(body, ids[1], scope + [bound], fate)
     }
     :join(shape, first, second) => {
       (first_part, second_part) = @evaluate_both(first, second, ids, scope)
@@ -132,14 +142,14 @@ fn Model.evaluate(edit self, expr: Expr, id: DelayId, scope: [Value]) -> Value {
     :split_pair(pair, _, body) => {
       :joined(:pair, first, second) =
         @evaluate_holding(mentioned(body, scope), pair, ids[0], scope) else fail NoValue.wrong_kind
-      @evaluate(body, ids[1], scope + [@parts[first], @parts[second]])
+      @evaluate(body, ids[1], scope + [@parts[first], @parts[second]], fate)
     }
     :split_list(list, if_empty, _, if_cell) => {
       later = mentioned(if_empty, scope) + mentioned(if_cell, scope)
       match @evaluate_holding(later, list, ids[0], scope) {
-        :constant(:empty) => @evaluate(if_empty, ids[1], scope)
+        :constant(:empty) => @evaluate(if_empty, ids[1], scope, fate)
         :joined(:cell, item, rest) =>
-          @evaluate(if_cell, ids[2], scope + [@parts[item], @parts[rest]])
+          @evaluate(if_cell, ids[2], scope + [@parts[item], @parts[rest]], fate)
         else => fail NoValue.wrong_kind
       }
     }
@@ -152,7 +162,7 @@ fn Model.evaluate(edit self, expr: Expr, id: DelayId, scope: [Value]) -> Value {
 
       if @calls == max_calls { fail NoValue.too_many_calls }
       @calls += 1
-      @call(function, values)
+      @call(function, values, fate)
     }
     :error(message) => fail NoValue.error(message)
     :delay(work) => {
@@ -164,14 +174,15 @@ fn Model.evaluate(edit self, expr: Expr, id: DelayId, scope: [Value]) -> Value {
       @tallies[id].most_unforced = max(@tallies[id].most_unforced, unforced)
       :delay(@delays.size - 1)
     }
-    :force(inner) => @force(@evaluate(inner, ids[0], scope))
+    :force(inner) => @force(@evaluate(inner, ids[0], scope, :used), fate)
   }
 }
 
-fn Model.call(edit self, function: FunctionId, arguments: [Value]) -> Value {
+fn Model.call(edit self, function: FunctionId, arguments: [Value], fate: Fate) -> Value {
   program = @program
   @under_way.push(:call(function))
-  value = @evaluate(program.functions[function].body, delays_before(program, function), arguments)
+  value =
+    @evaluate(program.functions[function].body, delays_before(program, function), arguments, fate)
   _ = @under_way.pop()
   value
 }
@@ -193,9 +204,10 @@ fn Model.evaluate_holding(
   expr: Expr,
   id: DelayId,
   scope: [Value],
+  fate: Fate = :used,
 ) -> Value {
   @held.extend(values)
-  value = @evaluate(expr, id, scope)
+  value = @evaluate(expr, id, scope, fate)
   @held.truncate(@held.size - values.size)
   value
 }
@@ -215,6 +227,7 @@ fn Model.count_kept(edit self, contents: [Value]) {
     if value is :constant(_) or not cells.add(value) { continue }
     if value is :joined(_, first, second) { pending.extend([@parts[first], @parts[second]]) }
     if value is :delay(index) {
+      if @firsts.get(index) is some(first) { pending.push(:delay(first)) }
       match @delays[index] {
         :unforced(work, _, scope) => pending.append(mentioned(work, scope))
         :running => {}
@@ -226,13 +239,19 @@ fn Model.count_kept(edit self, contents: [Value]) {
   @cells_kept.push(cells.size)
 }
 
-fn Model.force(edit self, value: Value) -> Value {
+fn Model.force(edit self, value: Value, fate: Fate = :used) -> Value {
   :delay(index) = value else return value
   computed = match replace(edit @delays[index], :running) {
     :unforced(work, id, scope) => {
       @tallies[id].computed += 1
       @under_way.push(:delay_in(function_with(@program, id)))
-      result = @evaluate_holding([value], work, id + 1, scope)
+      result = if fate is :ends_chain(first) {
+        @firsts[index] = first
+        @evaluate(work, id + 1, scope, fate)
+      } else {
+        @evaluate_holding([value], work, id + 1, scope, :ends_chain(index))
+      }
+
       _ = @under_way.pop()
       result
     }

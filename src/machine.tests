@@ -182,3 +182,70 @@ test "many of those trails are cut short, have a delay, or have a line that's re
   expect trails.count(found => found.lines.any(line => line.activity is :delay_in(_))) > 100
   expect trails.count(found => found.lines.any(line => line.count > 1)) > 100
 }
+
+// Ways to get the value of `$` that leave nothing else to do.
+const links: List<Text> = [
+  "force(delay($))",
+  "pass(delay($))",
+  "let d = delay($) in let _ = [d] in force(d)",
+  "case (n, delay($)) of (_, d) -> force(d)",
+  "case [delay($)] of [] -> 0 | d :: _ -> pass(d)",
+  "if n < 0 then 0 else $",
+  "n > 0 and ($)",
+  "let value = $ in value",
+]
+
+fn linked(edit rng: random.Rng, take inner: Text) -> Text {
+  for _ in 0..rng.below(4) { inner = links[rng.below(links.size)].replace("$", inner) }
+  inner
+}
+
+// Goes round up to three functions, by way of those links, until its count is down to 0.
+fn linked_loop(seed: u64, last: Str) -> Program {
+  var rng = random.new(seed), source = ""
+  count = 1 + rng.below(3)
+  for id in 0..count {
+    next = linked(edit rng, "f{(id + 1) % count}(n - 1)")
+    source.add("fun f{id}(n) = if n == 0 then {last} else {next}\n")
+  }
+
+  parser.parse("{source} fun pass(d) = force(d)", :eager)
+}
+
+// The most cells, values on the stack and frames that a run holds at once.
+fn most_held(program: Program, input: Int) -> (Int, Int, Int) {
+  var machine = Machine(program, Options { collects_always: true }), values = 0, frames = 0
+  machine.stack.push(:constant(:number(input)))
+  machine.push_frame(1, none)
+  while not machine.callers.is_empty() {
+    values = max(values, machine.stack.size)
+    frames = max(frames, machine.callers.size)
+    machine.position += 1
+    machine.step(machine.code.instructions[machine.position - 1])
+  }
+
+  (machine.cells_kept.max() else 0, values, frames)
+}
+
+test "a loop that never has anything left to do holds no more when it's long" (seed: u64) {
+  program = linked_loop(seed, "[n]")
+  expect most_held(program, 36) == most_held(program, 12)
+}
+
+test "such a loop ends as it does in a plain interpreter" (seed: u64, input: u8) {
+  last = each("[n]", "delay(n)", "1 / n")
+  _ = eager_model.checked_ending(linked_loop(seed, last), input % 20)
+}
+
+test "the delays of a chain can be used in any order, and each is computed once" (seed: u64) {
+  var rng = random.new(seed), source = "fun f(n) = let d0 = delay([n * n]) in"
+  for id in 1..6 {
+    next = linked(edit rng, "force(d{rng.below(id)})")
+    source.add(" let d{id} = delay({next}) in")
+  }
+
+  uses = List.filled_by(5, _ => "force(d{rng.below(6)})").join(", ")
+  program = parser.parse("{source} [{uses}] fun pass(d) = force(d)", :eager)
+  expect eager_model.checked_ending(program, 3) is :returned(run)
+    and run.value == "[[9], [9], [9], [9], [9]]"
+}
