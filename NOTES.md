@@ -24,6 +24,9 @@ None.
 13. Those lines change nothing on standard output, in the exit code or in the error's first line.
 14. A loop of tail calls takes no more memory when it's long than when it's short, however many
     functions it goes through, though all of its calls are under way.
+15. Nor does a chain of delays that each end by forcing the next, though all of them are under way. Each
+    is still computed at most once.
+16. Saving memory changes no value, count or error, and none of the lines after an error.
 
 ## Other rules
 - `report` counts both the delays that are written in the eager program and those that are made as its

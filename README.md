@@ -147,6 +147,16 @@ mentions. So `let xs = upto(1, n) in sum(xs, 0) + 1` takes the same memory for a
 `sum(xs, 0) + sum(xs, 1)` keeps the list and computes it once. `report` also runs the translation
 without the analysis, so it takes the memory of the delays that pile up there.
 
+If all that a delay has left to do, perhaps after tail calls, is to force another, that one takes its
+place. So a chain of them takes the same memory however long it runs, as in this loop, or in a filter
+that's written with `append`:
+
+    fun main(n) = choose(n == 0, 0, main(n - 1))
+    fun choose(c, a, b) = if c then a else b
+
+Each delay in the chain is under way until it has its value, and gives that value if it's used later.
+Delays that are all made before the first is forced still pile up, and `delays` shows them.
+
 An expression may nest 2,000 levels deep, and each item of a list in brackets is a level, as is each
 mark in a pattern. A program may be of any width, and the analysis never gives up on it. At worst, its
 time grows with the cube of a function's parameters, and with the square of the functions that one
@@ -177,6 +187,9 @@ Eager programs are run by a small machine, which keeps each pair, list cell and 
 memory, and collects the garbage from time to time.
 - A delay is started at most once, with its own code and variables. When it ends it remembers its
   value, and forcing it again gives that and runs nothing.
+- A delay that takes another's place adds nothing to the machine's list of frames, and gets the value
+  that the first of its chain does. That it does so wherever it can, and that the rest of a chain is
+  collected, is only tested.
 - The created and computed counts of the written delays add up to the run's own. That each is
   counted in the right row of `delays` is only tested.
 - A collection first forgets some variables. It leaves unchanged every other value that the run holds,
@@ -226,4 +239,5 @@ names that hide each other, nested pairs and lists, marks, and planted mistakes.
 - The analysis has to find as much as an exhaustive search.
 
 Other tests cover mistyped programs, the deepest and widest ones, and that a long loop's garbage is
-collected, as is a list that has a name while it's walked, and a pair whose parts are marked.
+collected, as is a list that has a name while it's walked, and a pair whose parts are marked. Random
+loops through chains of delays have to hold no more when they're long than when they're short.

@@ -19,6 +19,7 @@ pub type Instruction =
   | leave
   | delay(DelayId)
   | force
+  | tail_force  // comes just before `leave`
   | error(message: Size)
 
 // A delay's own code follows the instruction that makes it, from `entry` as far as `end`.
@@ -40,7 +41,8 @@ type Frame {
   height: Size,
 }
 
-// In tail position the code leaves the frame, so a loop that's written as recursion uses no stack.
+// In tail position the code leaves the frame, so a loop that's written as recursion uses no stack,
+// and nor does a chain of delays that each end by forcing the next.
 type Position = tail | inner
 
 pub fn compile(program: Program) -> Code {
@@ -73,6 +75,11 @@ fn Code.add(edit self, expr: Expr, edit frame: Frame, position: Position) {
       @add(if_true, edit frame, position)
       frame.height = height
       @instructions[test] = :jump_unless(@add_alternative(test, 0, if_false, edit frame, position))
+      is_on_top = false
+    }
+    // `let x = e in x` has nothing left to do after `e`. A marked pattern often ends that way.
+    :bind(_, value, :variable(slot)) if position is :tail and slot == frame.variables.size => {
+      @add(value, edit frame, :tail)
       is_on_top = false
     }
     :bind(_, value, body) => {
@@ -115,7 +122,7 @@ fn Code.add(edit self, expr: Expr, edit frame: Frame, position: Position) {
     :delay(body) => @add_delay(body, frame)
     :force(inner) => {
       @add(inner, edit frame, :inner)
-      @emit(:force, frame)
+      @emit(if position is :tail { :tail_force } else { :force }, frame)
     }
   }
 

@@ -17,7 +17,17 @@ pub type Forced = computed(Value) | postponed(Work)
 
 // A delay goes from waiting to running to done, and never back. Its serial number tells it from
 // every other delay of the run.
-type Cell = free | parts(Value, Value) | waiting(serial: Size, Work) | running | done(Value)
+//
+// In a chain of delays that each end by forcing the next, all get the same value. So only the first
+// is running, and each of the others goes from waiting to linked. The first doesn't point at those,
+// so they're collected as the chain goes on, unless something else can use them.
+type Cell =
+  | free
+  | parts(Value, Value)
+  | waiting(serial: Size, Work)
+  | running
+  | done(Value)
+  | linked(first: Address)
 
 // The counts for all the delays that were made from one that's written in the program.
 pub data Tally { created: Size = 0, computed: Size = 0, most_unforced: Int = 0 }
@@ -52,10 +62,15 @@ pub type Heap {
   claim @tallies.sum(tally => tally.created) == @delays_created
   claim @tallies.sum(tally => tally.computed) == @delays_started
 
-  // A computed delay keeps its value until it's collected.
+  // A link is never more than one step from the value.
+  claim every cell in @cells {
+    if cell is :linked(first) { first < @cells.size and @cells[first] is :running | :done(_) }
+  }
+
+  // A computed delay keeps its value until it's collected, and a linked one keeps its link.
   claim every method {
     every address, cell in old @cells {
-      if cell is :done(_) {
+      if cell is :done(_) | :linked(_) {
         address < @cells.size and (@cells[address] == cell or @cells[address] is :free)
       }
     }
@@ -80,7 +95,7 @@ spec fn is_in(cells: [Cell], value: Value) -> Bool {
     :constant(_) | :forgotten => true
     :joined(_, address) => address < cells.size and cells[address] is :parts(_, _)
     :delay(address) =>
-      address < cells.size and cells[address] is :waiting(_, _) | :running | :done(_)
+      address < cells.size and cells[address] is :waiting(_, _) | :running | :done(_) | :linked(_)
   }
 }
 
@@ -92,8 +107,14 @@ pub spec fn Heap.waiting_work(self, address: Address) -> Work? {
   if address < @cells.size and @cells[address] is :waiting(_, work) { work } else { none }
 }
 
+// The delay that holds this one's value, or will.
+pub spec fn Heap.holder(self, address: Address) -> Address {
+  if address < @cells.size and @cells[address] is :linked(first) { first } else { address }
+}
+
 pub spec fn Heap.remembered(self, address: Address) -> Value? {
-  if address < @cells.size and @cells[address] is :done(value) { value } else { none }
+  holder = @holder(address)
+  if holder < @cells.size and @cells[holder] is :done(value) { value } else { none }
 }
 
 // The values that a cell keeps alive.
@@ -102,6 +123,7 @@ spec fn contents(cell: Cell) -> [Value] {
     :parts(first, second) => [first, second]
     :waiting(_, work) => work.captured
     :done(value) => [value]
+    :linked(first) => [:delay(first)]
     :free | :running => []
   }
 }
@@ -206,21 +228,27 @@ pub fn Heap.delay(edit self, take work: Work) -> Value {
   :delay(address)
 }
 
-// Whoever is given the work has to run it, and pass its value to `finish`.
-pub fn Heap.force(edit self, address: Address) -> Forced {
+// Whoever is given the work has to run it, and pass its value to `finish`. If this is the next
+// delay of a chain, it's the chain's first that has to be finished.
+pub fn Heap.force(edit self, address: Address, chain: Address? = none) -> Forced {
   proved require @holds(:delay(address))
+  proved require if chain is some(first) { @is_running(first) }
 
   // Work is only handed out by starting a delay, and a finished delay gives its value.
   claim match (old @cells)[address] {
     :waiting(serial, work) => result == :postponed(work) and @started == old @started + [serial]
-    :done(value) => result == :computed(value) and @started == old @started
+    :done(_) | :linked(_) => (old self).remembered(address) is some(value)
+      and result == :computed(value)
+      and @started == old @started
     :free | :parts(_, _) | :running => false
   }
 
   if @cells[address] is :done(value) { return :computed(value) }
+  if @cells[address] is :linked(first) and @cells[first] is :done(value) { return :computed(value) }
 
-  // A `let` can't refer to itself, so no delay can be forced while it's running.
-  :waiting(serial, work) = replace(edit @cells[address], :running) else panic("it isn't waiting")
+  // A `let` can't refer to itself, so no delay can be forced while it's under way.
+  started: Cell = if chain is some(first) { :linked(first) } else { :running }
+  :waiting(serial, work) = replace(edit @cells[address], started) else panic("it isn't waiting")
   @started = proof_only(@started + [serial])
   @delays_started += 1
   @tallies[work.id].computed += 1
@@ -231,6 +259,11 @@ pub fn Heap.finish(edit self, address: Address, value: Value) {
   require @cells[address] is :running
   proved require @is_running(address), @holds(value)
   claim @cells == (old @cells).with_item_at(address, :done(value))
+
+  // All of its chain has the value too.
+  claim every other: Address {
+    if (old self).holder(other) == address { @remembered(other) == value }
+  }
 
   @cells[address] = :done(value)
 }
@@ -297,6 +330,7 @@ fn reached(cells: [Cell], take pending: List<Value>) -> List<Bool> {
       :parts(first, second) => pending.extend([first, second])
       :waiting(_, work) => pending.extend(work.captured)
       :done(computed) => pending.push(computed)
+      :linked(first) => pending.push(:delay(first))
       :running => {}
       :free => panic("a value points at a cell that was freed")
     }
@@ -328,6 +362,17 @@ test "a delay gives its work once, and then its value" {
   _ = heap.delay(work)
   expect (heap.delays_created, heap.delays_started, heap.most_unforced) == (3, 1, 2)
   expect heap.tallies == [Tally {}, Tally { created: 3, computed: 1, most_unforced: 2 }]
+}
+
+test "the next delay of a chain gets the first one's value, and the first doesn't keep it" {
+  var heap = Heap(1)
+  work = Work { id: 0, captured: [] }
+  for _ in 0..3 { _ = heap.delay(work) }
+  expect heap.force(0) == :postponed(work)
+  expect heap.force(1, chain: 0) == :postponed(work) and heap.force(2, chain: 0) == :postponed(work)
+  heap.finish(0, :constant(:number(5)))
+  heap.collect([:delay(2)], 1)
+  expect heap.free == [1] and heap.force(2) == :computed(:constant(:number(5)))
 }
 
 test "the heap stops growing when only garbage is made, though there are roots" {

@@ -99,7 +99,7 @@ pub fn attempt(
   claim Heap.new.calls.size <= 1
   claim before Machine.push_frame(_, _, delay) {
     if delay is some(address) {
-      last Heap.force(_, forced) returned :postponed(_) and forced == address
+      last Heap.force(_, forced, _) returned :postponed(_) and forced == address
     }
   }
 
@@ -201,6 +201,7 @@ inline fn Machine.step(edit self, instruction: Instruction) {
     :leave => @leave()
     :delay(id) => @delay(id)
     :force => @force(@pop())
+    :tail_force => @tail_force(@pop())
     :error(message) => fail RunError { message: @code.messages[message] }
   }
 }
@@ -363,6 +364,44 @@ inline fn Machine.force(edit self, value: Value) {
     :postponed(work) => {
       @stack.extend(work.captured)
       @push_frame(work.captured.size, address)
+      @position = @code.delays[work.id].entry
+    }
+  }
+}
+
+// Forces a value that the frame will leave with. If that's a delay's frame, the next delay takes it
+// over, as a tail call does.
+inline fn Machine.tail_force(edit self, value: Value) {
+  proved require @heap.holds(value)
+
+  // A delay that has been computed gives its value, and nothing is run.
+  claim if value is :delay(address) and (old @heap).remembered(address) is some(computed) {
+    @stack == old @stack + [computed] and @position == old @position and @callers == old @callers
+  }
+
+  // One that's waiting starts its own code and variables, and will have the value that the
+  // innermost frame's delay remembers.
+  claim if value is :delay(address) and (old @heap).waiting_work(address) is some(work) {
+    @callers.last() is some(caller)
+      and caller.delay == @heap.holder(address)
+      and @stack[@base..] == work.captured
+      and @position == @code.delays[work.id].entry
+  }
+
+  // A chain adds no frame, and keeps nothing of the one that it takes over.
+  claim if (old @callers).last() is some(caller) and caller.delay is not none {
+    @callers == old @callers and @base == old @base
+  }
+
+  :delay(address) = value else return @stack.push(value)
+  frame = @callers.size - 1
+  first = @callers[frame].delay else return @force(value)
+  match @heap.force(address, chain: first) {
+    :computed(computed) => @stack.push(computed)
+    :postponed(work) => {
+      @tail_calls.note(frame, @code.activities[@position - 1])
+      @stack.remove_range(@base, @stack.size)
+      @stack.extend(work.captured)
       @position = @code.delays[work.id].entry
     }
   }

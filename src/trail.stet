@@ -2,7 +2,8 @@
 //
 // The machine has a frame for most of those. But one that has made a tail call has given up its
 // frame, and is under way until that frame leaves. A loop may make any number of tail calls, so
-// only as much is kept of them as could be shown.
+// only as much is kept of them as could be shown. A `force` that hands its frame over to the next
+// delay of a chain counts as a tail call here.
 import ./syntax { FunctionId }
 
 part proofs/trail
