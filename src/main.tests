@@ -359,6 +359,16 @@ test "delays computes all of the value, and counts a delay that fails as compute
   })
 }
 
+test "an argument that's marked is computed, though its parameter is never used" with scenarios {
+  source = "fun main(n) = g(1 / n, 5)\nfun g(!unused, t) = t\n"
+  with_tool(() => {
+    expect run_command("delays - 0", input: source) == CommandResult {
+      ..failure(1, "in `main`: division by zero"),
+      stdout: "at  in  for  created  computed  most unforced\n",
+    }
+  })
+}
+
 test "delays has no table if there's nothing to run" with scenarios {
   with_tool(() => {
     for source in ["fun f() = [1 + 1]", "fun main(n) = [n + 1]", "fun main() = [x]"] {

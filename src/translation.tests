@@ -59,6 +59,7 @@ const walks = """
   fun keep(n, xs) = case xs of [] -> [] | x :: r -> append(if x == n then [x] else [], keep(n, r))
   fun append(a, b) = case a of [] -> b | x :: r -> x :: append(r, b)
   fun choose(c, a, b) = if c then a else b
+  fun second(xs, t) = t
   """
 
 // Returns the most cells that are in use at once, when `main` has this body and is given `n`.
@@ -87,6 +88,11 @@ test "a pair that's carried along takes no more memory on a long walk, once its 
 
 test "a chain of delays that each end by forcing the next takes no more memory when it's long" {
   body = each("sum(keep(n, upto(1, n)), 0)", "choose(n == 0, 0, main(n - 1))")
+  expect most_kept(body, 100) == most_kept(body, 5)
+}
+
+test "a list isn't kept for a parameter that's never used" {
+  body = "let xs = upto(1, n) in second(xs, sum(xs, 0))"
   expect most_kept(body, 100) == most_kept(body, 5)
 }
 

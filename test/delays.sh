@@ -35,6 +35,19 @@ at    in      for                     created   computed  most unforced
 4:45  upto    rest of a list        5,000,000  5,000,000              1
 END
 
+# A list of five million is walked while it waits to be passed to a parameter that's never used.
+cat > in.lazy <<END
+fun main(n) = let xs = upto(1, n) in g(xs, sum(xs, 0))
+fun g(xs, t) = t
+fun sum(xs, !t) = case xs of [] -> t | x :: r -> sum(r, t + x)
+fun upto(a, b) = if a > b then [] else a :: upto(a + 1, b)
+END
+"$PROGRAM" delays in.lazy 5000000 > out
+diff out - <<END
+at    in    for               created   computed  most unforced
+4:45  upto  rest of a list  5,000,000  5,000,000              1
+END
+
 # 200,000 delays are on one line, and the last begins 7 characters before its 18 closing parentheses.
 awk '
   function pairs(count,  half) {
