@@ -2,19 +2,20 @@
 // tree, and has no instructions or frames. It frees nothing, but before it makes a pair, a list
 // cell or a delay, it counts those that what's left to run can reach. It lists every call and delay
 // that's under way, and treats a tail call like any other. Of a chain of delays that each end by
-// forcing the next, only the first is held for its value, and the others lead to that one.
+// forcing the next, only the first is held for its value, and the others lead to that one. An
+// argument for a parameter that's never used holds only what it takes to compute it.
 import ./heap { Tally }
 import ./machine { Counts, Run }
 import ./model { NoValue, is_step, max_calls, operate }
 import ./plain_trail
-import ./syntax { Constant, DelayId, Expr, FunctionId, Program, Shape }
+import ./syntax { Constant, DelayId, Expr, FunctionId, Program, Shape, Slot }
 import ./trail { Activity, Trail }
 
 type Value = constant(Constant) | joined(Shape, first: Size, second: Size) | delay(Size)
 type Delay = unforced(Expr, DelayId, scope: List<Value>) | running | done(Value)
 
 // What becomes of an expression's value.
-type Fate = used | ends_chain(first: Size)
+type Fate = used | ends_chain(first: Size) | unused
 
 type Model {
   program: read Program,
@@ -108,18 +109,23 @@ fn child_ids(expr: Expr, id: DelayId) -> List<DelayId> {
 
 // `id` is how many delays are written before the expression.
 fn Model.evaluate(edit self, expr: Expr, id: DelayId, scope: [Value], fate: Fate) -> Value {
+  value = @compute(expr, id, scope, fate)
+  if fate is :unused { :constant(:empty) } else { value }
+}
+
+fn Model.compute(edit self, expr: Expr, id: DelayId, scope: [Value], fate: Fate) -> Value {
   ids = child_ids(expr, id)
   if is_step(expr) { @steps += 1 }
   match expr {
     :constant(constant) => :constant(constant)
     :variable(slot) => scope[slot]
     :operation(operator, left, right) => {
-      operands = @evaluate_both(left, right, ids, scope)
+      operands = @evaluate_both(left, right, ids, scope, :used)
       (:constant(:number(a)), :constant(:number(b))) = operands else fail NoValue.wrong_kind
       :constant(operate(operator, a, b))
     }
     :branch(condition, if_true, if_false) => {
-      later = mentioned(if_true, scope) + mentioned(if_false, scope)
+      later = @mentioned(if_true, scope, fate) + @mentioned(if_false, scope, fate)
       :constant(:truth(truth)) =
         @evaluate_holding(later, condition, ids[0], scope) else fail NoValue.wrong_kind
       if truth {
@@ -130,22 +136,25 @@ fn Model.evaluate(edit self, expr: Expr, id: DelayId, scope: [Value], fate: Fate
     }
     :bind(_, value, body) => {
       if body == :variable(scope.size) { return @evaluate(value, ids[0], scope, fate) }
-      bound = @evaluate_holding(mentioned(body, scope), value, ids[0], scope)
+      later = @mentioned(body, scope, fate, new_variables: 1)
+      bound = @evaluate_holding(later, value, ids[0], scope, @fates(expr, scope.size, fate)[0])
       @evaluate(body, ids[1], scope + [bound], fate)
     }
     :join(shape, first, second) => {
-      (first_part, second_part) = @evaluate_both(first, second, ids, scope)
+      (first_part, second_part) =
+        @evaluate_both(first, second, ids, scope, @fates(expr, scope.size, fate)[0])
       @count_kept([first_part, second_part])
       @parts.extend([first_part, second_part])
       :joined(shape, @parts.size - 2, @parts.size - 1)
     }
     :split_pair(pair, _, body) => {
+      later = @mentioned(body, scope, fate, new_variables: 2)
       :joined(:pair, first, second) =
-        @evaluate_holding(mentioned(body, scope), pair, ids[0], scope) else fail NoValue.wrong_kind
+        @evaluate_holding(later, pair, ids[0], scope) else fail NoValue.wrong_kind
       @evaluate(body, ids[1], scope + [@parts[first], @parts[second]], fate)
     }
     :split_list(list, if_empty, _, if_cell) => {
-      later = mentioned(if_empty, scope) + mentioned(if_cell, scope)
+      later = @mentioned(if_empty, scope, fate) + @mentioned(if_cell, scope, fate, new_variables: 2)
       match @evaluate_holding(later, list, ids[0], scope) {
         :constant(:empty) => @evaluate(if_empty, ids[1], scope, fate)
         :joined(:cell, item, rest) =>
@@ -155,18 +164,20 @@ fn Model.evaluate(edit self, expr: Expr, id: DelayId, scope: [Value], fate: Fate
     }
     :call(function, arguments) => {
       var values = List<Value>()
+      fates = @fates(expr, scope.size, fate)
+      mentions = List.filled_by(arguments.size, at => @mentioned(arguments[at], scope, fates[at]))
       for at, argument in arguments {
-        later = arguments[at + 1..].flat_map(other => mentioned(other, scope))
-        values.push(@evaluate_holding(values + later, argument, ids[at], scope))
+        later = mentions[at + 1..].flat_map(others => others)
+        values.push(@evaluate_holding(values + later, argument, ids[at], scope, fates[at]))
       }
 
       if @calls == max_calls { fail NoValue.too_many_calls }
       @calls += 1
-      @call(function, values, fate)
+      @call(function, values, if fate is :unused { :used } else { fate })
     }
     :error(message) => fail NoValue.error(message)
     :delay(work) => {
-      @count_kept(mentioned(work, scope))
+      @count_kept(@mentioned(expr, scope, fate))
       @delays.push(:unforced(work, id, scope))
       @most_unforced = max(@most_unforced, @delays.count(delay => delay is :unforced(_, _, _)))
       unforced = @delays.count(delay => delay is :unforced(_, other, _) and other == id)
@@ -193,9 +204,10 @@ fn Model.evaluate_both(
   second: Expr,
   ids: [DelayId],
   scope: [Value],
+  fate: Fate,
 ) -> (Value, Value) {
-  value = @evaluate_holding(mentioned(second, scope), first, ids[0], scope)
-  (value, @evaluate_holding([value], second, ids[1], scope))
+  value = @evaluate_holding(@mentioned(second, scope, fate), first, ids[0], scope, fate)
+  (value, @evaluate_holding([value], second, ids[1], scope, fate))
 }
 
 fn Model.evaluate_holding(
@@ -212,12 +224,49 @@ fn Model.evaluate_holding(
   value
 }
 
-// The values of the variables in this scope that the expression mentions, in any of its arms.
-fn mentioned(expr: Expr, scope: [Value]) -> List<Value> {
-  var values = List<Value>()
-  if expr is :variable(slot) and slot < scope.size { values.push(scope[slot]) }
-  expr.each_child((child, _) => values.append(mentioned(child, scope)))
-  values
+fn has_variable(expr: Expr, slot: Slot) -> Bool {
+  var is_found = expr == :variable(slot)
+  expr.each_child((child, _) => is_found = is_found or has_variable(child, slot))
+  is_found
+}
+
+// Says for each of the expression's children whether its value is used.
+fn Model.fates(self, expr: Expr, scope_size: Size, fate: Fate) -> List<Fate> {
+  is_used = fate is not :unused
+  are_used: List<Bool> = match expr {
+    :constant(_) | :variable(_) | :error(_) => []
+    :operation(_, _, _) => [true, true]
+    :branch(_, _, _) | :split_list(_, _, _, _) => [true, is_used, is_used]
+    :split_pair(_, _, _) => [true, is_used]
+    :bind(_, _, body) => [is_used or @slots(body, scope_size + 1, fate).has(scope_size), is_used]
+    :join(_, _, _) => [is_used, is_used]
+    :call(function, arguments) =>
+      List.filled_by(arguments.size, slot => has_variable(@program.functions[function].body, slot))
+    :delay(_) | :force(_) => [true]
+  }
+
+  are_used.map(is_child_used => if is_child_used { Fate.used } else { Fate.unused })
+}
+
+// The variables that the expression may read, in any of its arms. A delay that's unused never runs.
+fn Model.slots(self, expr: Expr, scope_size: Size, fate: Fate) -> List<Slot> {
+  if expr is :variable(_) | :delay(_) and fate is :unused { return [] }
+  if expr is :variable(slot) { return [slot] }
+  var slots = List<Slot>(), fates = @fates(expr, scope_size, fate)
+  expr.each_child((child, count) => slots += @slots(child, scope_size + count, fates.remove(0)))
+  slots
+}
+
+// The values of those that are in this scope.
+fn Model.mentioned(
+  self,
+  expr: Expr,
+  scope: [Value],
+  fate: Fate,
+  new_variables: Size = 0,
+) -> List<Value> {
+  slots = @slots(expr, scope.size + new_variables, fate)
+  slots.filter(slot => slot < scope.size).map(slot => scope[slot])
 }
 
 // Counts the cells that are reached from what's held, or from what a new cell is about to hold.
@@ -229,7 +278,7 @@ fn Model.count_kept(edit self, contents: [Value]) {
     if value is :delay(index) {
       if @firsts.get(index) is some(first) { pending.push(:delay(first)) }
       match @delays[index] {
-        :unforced(work, _, scope) => pending.append(mentioned(work, scope))
+        :unforced(work, _, scope) => pending.append(@mentioned(work, scope, :used))
         :running => {}
         :done(computed) => pending.push(computed)
       }

@@ -249,3 +249,43 @@ test "the delays of a chain can be used in any order, and each is computed once"
   expect eager_model.checked_ending(program, 3) is :returned(run)
     and run.value == "[[9], [9], [9], [9], [9]]"
 }
+
+// Ways to make an argument from `$` that don't look at it.
+const carriers: List<Text> = [
+  "(n, $)",
+  "[$, id(n + 1)]",
+  "delay(last($, 0))",
+  "if n < 0 then 0 else $",
+  "case (n, n) of (a, b) -> (a, $)",
+  "case [n] of [] -> 0 | a :: b -> $",
+  "let y = $ in (y, y)",
+  "second($, n)",
+]
+
+// Ways to walk `xs` while `$` is an argument for a parameter that's never used.
+const walks: List<Text> = [
+  "second($, last(xs, 0))",
+  "first(last(xs, 0), $)",
+  "last(xs, 0) + first(1, $)",
+  "let d = delay(first(1, $)) in last(xs, 0) + force(d)",
+  "second(id(xs), second($, last(xs, 0)))",
+]
+
+test "an argument that's never used keeps no list, whatever its form or its place" (seed: u64) {
+  var rng = random.new(seed), argument = "xs"
+  for _ in 0..rng.below(4) {
+    argument = carriers[rng.below(carriers.size)].replace("$", argument)
+  }
+
+  source = """
+    fun f(n) = let xs = upto(1, n) in {walks[rng.below(walks.size)].replace("$", argument)}
+    fun first(t, _) = t
+    fun second(xs, t) = let xs = t in xs
+    fun id(x) = x
+    fun upto(a, b) = if a > b then [] else a :: delay(upto(a + 1, b))
+    fun last(xs, seen) = case xs of [] -> seen | x :: rest -> last(force(rest), x)
+    """
+  program = parser.parse(source, :eager)
+  expect most_held(program, 30) == most_held(program, 5)
+  _ = eager_model.checked_ending(program, 5)
+}
