@@ -26,7 +26,8 @@ None.
     functions it goes through, though all of its calls are under way.
 15. Nor does a chain of delays that each end by forcing the next, though all of them are under way. Each
     is still computed at most once.
-16. Saving memory changes no value, count or error, and none of the lines after an error.
+16. An argument keeps nothing alive if its parameter is never used, beyond what it takes to compute it.
+17. Saving memory changes no value, count or error, and none of the lines after an error.
 
 ## Other rules
 - `report` counts both the delays that are written in the eager program and those that are made as its
@@ -50,8 +51,8 @@ None.
 - Overflow, division by zero and a value of the wrong kind are errors when they're computed. There's
   no type check, and `and` and `or` give their right side as it is. Division rounds down, and only
   numbers can be compared.
-- An argument or a part that has been computed is kept until its call or its pair is made, even if
-  nothing uses it then. So `g(xs, sum(xs, 0))` keeps the list when `sum` is called early.
+- A part that has been computed is kept until its pair or its list cell is made, even if nothing uses
+  it then.
 - A `let` can't refer to itself. A function with no arguments is computed again at each call.
 - `main`'s value is computed in full before any of it is printed. That forces each delay in it, or
   the value itself if that's a delay. It's an error if a delay there holds another, or if a list there

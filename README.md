@@ -147,6 +147,12 @@ mentions. So `let xs = upto(1, n) in sum(xs, 0) + 1` takes the same memory for a
 `sum(xs, 0) + sum(xs, 1)` keeps the list and computes it once. `report` also runs the translation
 without the analysis, so it takes the memory of the delays that pile up there.
 
+An argument keeps nothing alive if its parameter is `_`, or is never used in the function's body. So
+with `fun g(xs, t) = t`, the call `g(xs, sum(xs, 0))` doesn't keep the list. Such an argument is still
+computed if it's marked, or isn't delayed, so it can still fail, and until then it keeps what computing
+it takes. If the body does use the parameter, even just to pass it on, the argument may be kept until
+the call is made.
+
 If all that a delay has left to do, perhaps after tail calls, is to force another, that one takes its
 place. So a chain of them takes the same memory however long it runs, as in this loop, or in a filter
 that's written with `append`:
@@ -240,4 +246,5 @@ names that hide each other, nested pairs and lists, marks, and planted mistakes.
 
 Other tests cover mistyped programs, the deepest and widest ones, and that a long loop's garbage is
 collected, as is a list that has a name while it's walked, and a pair whose parts are marked. Random
-loops through chains of delays have to hold no more when they're long than when they're short.
+loops through chains of delays, and walks beside an unused argument, have to hold no more when they're
+long than when they're short.

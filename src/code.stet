@@ -3,6 +3,7 @@
 import ./liveness { Arms, Liveness, VariableId }
 import ./syntax { Constant, DelayId, Expr, FunctionId, Operator, Program, Shape, Slot }
 import ./trail { Activity }
+import ./unused
 
 pub type Instruction =
   | push(Constant)
@@ -47,10 +48,14 @@ type Position = tail | inner
 
 pub fn compile(program: Program) -> Code {
   var code = Code {}
+  uses = unused.Uses(program)
   for id, function in program.functions {
     code.entries.push(code.instructions.size)
     var frame = Frame { activity: :call(id), variables: [], height: 0 }
-    code.add_with(function.parameters.size, function.body, edit frame, :tail)
+    match uses.drop_arguments(function) {
+      some(body) => code.add_with(function.parameters.size, body, edit frame, :tail)
+      none => code.add_with(function.parameters.size, function.body, edit frame, :tail)
+    }
   }
 
   code.liveness.finish()
@@ -169,8 +174,7 @@ fn Code.add_with(edit self, count: Size, body: Expr, edit frame: Frame, position
 
 // A delay captures only the variables that it uses, so that it keeps nothing else alive.
 fn Code.add_delay(edit self, body: Expr, outer: Frame) {
-  var used = Set<Slot>()
-  add_variables(body, outer.variables.size, edit used)
+  used = body.variables(outer.variables.size)
   for slot in used { @add_load(slot, outer) }
   id = @delays.size
   @emit(:delay(id), outer)
@@ -191,11 +195,6 @@ fn Code.add_delay(edit self, body: Expr, outer: Frame) {
   @add(body, edit frame, :tail)
   @liveness.innermost = innermost
   @delays[id].end = @instructions.size
-}
-
-fn add_variables(expr: Expr, scope_size: Size, edit used: Set<Slot>) {
-  if expr is :variable(slot) and slot < scope_size { used.add(slot) }
-  expr.each_child((child, _) => add_variables(child, scope_size, edit used))
 }
 
 fn Code.add_load(edit self, slot: Slot, frame: Frame) {

@@ -19,6 +19,7 @@ type Fate = used | ends_chain(first: Size) | unused
 
 type Model {
   program: read Program,
+  parameters_used: List<List<Bool>>,
   parts: List<Value> = [],
   delays: List<Delay> = [],
   firsts: Map<Size, Size> = Map(),  // for each delay that was forced as the next in a chain
@@ -59,6 +60,9 @@ fn reason_in(message: Str) -> NoValue {
 fn run(program: Program, input: Int) -> Ending {
   var model = Model {
     program,
+    parameters_used: program.functions.map(function => {
+      List.filled_by(function.parameters.size, slot => has_variable(function.body, slot))
+    }),
     tallies: List.filled(delays_before(program, program.functions.size), Tally {}),
   }
 
@@ -240,8 +244,7 @@ fn Model.fates(self, expr: Expr, scope_size: Size, fate: Fate) -> List<Fate> {
     :split_pair(_, _, _) => [true, is_used]
     :bind(_, _, body) => [is_used or @slots(body, scope_size + 1, fate).has(scope_size), is_used]
     :join(_, _, _) => [is_used, is_used]
-    :call(function, arguments) =>
-      List.filled_by(arguments.size, slot => has_variable(@program.functions[function].body, slot))
+    :call(function, _) => @parameters_used[function]
     :delay(_) | :force(_) => [true]
   }
 
@@ -250,11 +253,18 @@ fn Model.fates(self, expr: Expr, scope_size: Size, fate: Fate) -> List<Fate> {
 
 // The variables that the expression may read, in any of its arms. A delay that's unused never runs.
 fn Model.slots(self, expr: Expr, scope_size: Size, fate: Fate) -> List<Slot> {
-  if expr is :variable(_) | :delay(_) and fate is :unused { return [] }
-  if expr is :variable(slot) { return [slot] }
-  var slots = List<Slot>(), fates = @fates(expr, scope_size, fate)
-  expr.each_child((child, count) => slots += @slots(child, scope_size + count, fates.remove(0)))
+  var slots = List<Slot>()
+  @add_slots(expr, scope_size, fate, edit slots)
   slots
+}
+
+fn Model.add_slots(self, expr: Expr, scope_size: Size, fate: Fate, edit slots: List<Slot>) {
+  if expr is :constant(_) or (expr is :variable(_) | :delay(_) and fate is :unused) { return }
+  if expr is :variable(slot) { return slots.push(slot) }
+  var fates = @fates(expr, scope_size, fate)
+  expr.each_child(
+    (child, count) => @add_slots(child, scope_size + count, fates.remove(0), edit slots)
+  )
 }
 
 // The values of those that are in this scope.

@@ -96,3 +96,15 @@ pub fn Expr.each_child<E>(self, visit: fn(Expr, Size) fails E) {
     :delay(inner) | :force(inner) => visit(inner, 0)
   }
 }
+
+// The variables of its scope that the expression mentions.
+pub fn Expr.variables(self, scope_size: Size) -> Set<Slot> {
+  var used = Set<Slot>()
+  add_variables(self, scope_size, edit used)
+  used
+}
+
+fn add_variables(expr: Expr, scope_size: Size, edit used: Set<Slot>) {
+  if expr is :variable(slot) and slot < scope_size { used.add(slot) }
+  expr.each_child((child, _) => add_variables(child, scope_size, edit used))
+}

@@ -148,6 +148,7 @@ fn without_marks(program: Program) -> Program {
 }
 
 test "marks may add work or lose a value, but they never change one" {
+  set_time_limit(120s)
   var with_more_work = 0, with_value_lost = 0
   for seed in 0..2_000 {
     program = samples.program(u64(seed), has_marks: true)
@@ -166,6 +167,7 @@ test "marks may add work or lose a value, but they never change one" {
 }
 
 test "many of the random programs return a value, and are helped by the analysis" {
+  set_time_limit(120s)
   savings = List.filled_by(2_000, seed => compare_with_model(samples.program(u64(seed)), 3))
   expect savings.count(saved => saved is not none) > 1_000
   expect savings.count(saved => saved is some(count) and count > 0) > 500

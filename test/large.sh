@@ -39,6 +39,10 @@ expect_deepest 'id(1) :: ' '[]' '' 1998 "[$(repeat '1, ' 1997)1]"
 # An eager program may be twice as deep, and the parser's own limit comes before the stack's.
 echo "fun main() = $(repeat '1 + (' 3999)1$(repeat ')' 3999)" > in.eager
 [ "$("$PROGRAM" run in.eager)" = 4000 ]
+for opening in 'drop(' '(1, ' 'force(' 'if true then 1 else ('; do
+  echo "fun drop(_) = 7 fun main() = drop($(repeat "$opening" 3998)1$(repeat ')' 3998))" > in.eager
+  [ "$("$PROGRAM" run in.eager)" = 7 ]
+done
 for opening in '(' '(1, ' '1 :: ' '[' 'id(' 'delay(' 'let x = 1 in ' 'case [] of a :: b -> b | [] -> '; do
   echo "fun id(x) = x fun main() = $(repeat "$opening" 20000)" > in.eager
   code=0
