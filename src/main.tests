@@ -445,6 +445,21 @@ test "a damaged program is translated or refused" (position: u16, new_byte: u8?)
   })
 }
 
+test "a line can end at a carriage return, with a line feed or without" with scenarios {
+  source = "# counts up\rfun main(n) = upto(1, n) # to n\r\r\n"
+    + "fun upto(a, b) = if a > b then [] else a :: upto(a + 1, b)\r"
+  stdout = """
+    at    in    for             created  computed  most unforced
+    4:45  upto  rest of a list        3         3              1
+
+    """
+  with_tool(() => {
+    expect run_command("delays - 3", input: source) == CommandResult { stdout }
+    expect run_command("compile -", input: "# one\rfun main() =\r\n  1 + # three\n\r  @\r")
+      == failure(1, "-:5:3: this character isn't part of the language")
+  })
+}
+
 test "run prints the value of an eager program" with scenarios {
   with_tool(() => {
     write_file("a.eager", "\u{feff}fun main(a, b) =\r\n  [a, delay(a - b)]\r\n")
