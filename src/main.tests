@@ -1,4 +1,5 @@
 // These tests run the real main on a simulated machine.
+import random
 import server/scenarios { CommandResult, run_command, start_command, write_file }
 import ./samples
 
@@ -457,6 +458,38 @@ test "a line can end at a carriage return, with a line feed or without" with sce
     expect run_command("delays - 3", input: source) == CommandResult { stdout }
     expect run_command("compile -", input: "# one\rfun main() =\r\n  1 + # three\n\r  @\r")
       == failure(1, "-:5:3: this character isn't part of the language")
+  })
+}
+
+// Ends each line in any of the three ways, but never so that two ends would read as one.
+fn with_any_line_ends(lines: [Text], edit rng: random.Rng) -> Text {
+  var text = ""
+  for line in lines {
+    text.add(line)
+    text.add(["\r", "\r\n", "\n"][rng.below(if text.ends_with("\r") { 2 } else { 3 })])
+  }
+
+  text
+}
+
+test "no command can tell how a program's lines end" (seed: u64, dialect: Dialect) with scenarios {
+  var rng = random.new(seed), lines = List<Text>()
+  for line in printer.program_text(samples.program(seed, dialect)).lines() {
+    lines.push(match rng.below(60) {
+      0 => "{line} @"
+      1 => "{line} error(\"left open"
+      2..=20 => "{line} # fun é"
+      else => line
+    })
+  }
+
+  if rng.below(5) == 0 { lines.truncate(rng.below(lines.size)) }
+  plain = lines.map(line => "{line}\n").join("")
+  mixed = with_any_line_ends(lines, edit rng)
+  with_tool(() => {
+    for command in ["compile -", "run - 3 --max-calls 500", "delays - 3 --max-calls 500"] {
+      expect run_command(command, input: mixed) == run_command(command, input: plain)
+    }
   })
 }
 
