@@ -65,7 +65,6 @@ None.
 - `--max-calls` limits only calls. A value whose parts are shared is printed in full, however large,
   and `delays` walks all of it too, though it keeps none of the text.
 - `delays` prints just its header for a translation that has no delays.
-- A comment ends at a line feed, and not at a carriage return by itself.
 - Two different delays that are written in one function give the same `from` line, so in a row they
   become one. A call of that function and a delay in it don't.
 - `and 1,234 more` counts calls and delays, not the lines that they would have taken.

@@ -112,7 +112,8 @@ error follows it. A delay counts as computed once it's started.
 
 ## The language
 A program is a list of functions, `fun name(a, b) = expression`, in any order. They can call each
-other, but can't be passed as values. `#` starts a comment, and `_` is a name that isn't used.
+other, but can't be passed as values. `#` starts a comment, and `_` is a name that isn't used. A line
+ends at a line feed, a carriage return, or a carriage return and line feed together.
 
 | For | Write |
 |-|-|

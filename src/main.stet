@@ -140,7 +140,9 @@ fn load(file: cli.FileOrDash, dialect: Dialect) -> Source {
   }
 
   text = bytes.utf8() else fail Failure { problem: :program, message: "{file.text()} isn't UTF-8" }
-  source = text.trim_prefix("\u{feff}")
+
+  // From here on, only a line feed ends a line.
+  source = text.trim_prefix("\u{feff}").replace("\r\n", "\n").replace("\r", "\n")
   parsed = parser.parse_with_places(source, dialect) catch e {
     at = scan.position(source, e.offset)
     fail Failure { problem: :program, message: "{file.text()}:{at.line}:{at.column}: {e.message}" }
