@@ -1,0 +1,29 @@
+#!/bin/sh
+# Has $PROGRAM analyze programs that raise many questions.
+set -eu
+
+# Writes a bytecode interpreter with this many opcodes and registers, from a seed. `step` picks a
+# function for each opcode, which sets one register to the sum of two and goes back to `step`.
+interpreter() {
+  awk -v ops="$1" -v count="$2" -v s="$3" '
+    function r() { s = s * 16807 % 2147483647; return s % count }
+    BEGIN {
+      for (i = 0; i < count; i++) { all = all ", r" i; xs = xs ", x" }
+      print "fun step(code" all ") = case code of [] -> r0 | op :: rest ->"
+      for (k = 0; k < ops; k++) print "if op == " k " then op" k "(rest" all ") else"
+      print "error(\"bad opcode\")"
+      for (k = 0; k < ops; k++) {
+        d = r(); sum = "r" r(); sum = sum " + r" r(); new = ""
+        for (i = 0; i < count; i++) new = new ", " (i == d ? sum : "r" i)
+        print "fun op" k "(rest" all ") = step(rest" new ")"
+      }
+      print "fun go(c, n) = let x = n * 2 in step(c" xs ")"
+    }'
+}
+
+# `go` can't return without `n`. The table has to say so, or else that it may be missing a need.
+for ops in 32 64; do
+  interpreter $ops 16 1 | "$PROGRAM" report - > out
+  grep -q -e '^  go(c, n)  *needs c, n$' -e '^  (the analysis reached its limit' out ||
+    { echo "a need was lost without a word, at $ops opcodes"; exit 1; }
+done
