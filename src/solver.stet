@@ -10,18 +10,20 @@ const max_larger_groups = 1_024
 
 type Solver {
   program: read Program,
+  limit: Size,
   facts: Facts,
   assumed: List<Set<Group>>,  // every group that has been in `facts`
   callers: List<Set<FunctionId>>,
   due: Set<FunctionId> = Set(),  // the functions to look at in the next round
 }
 
-pub fn analyze(program: Program) -> Analysis {
+pub fn analyze(program: Program, limit: Size = max_larger_groups) -> Analysis {
   claim result.program == program
 
   count = program.functions.size
   var solver = Solver {
     program,
+    limit,
     facts: List.filled(count, []),
     assumed: List.filled(count, Set()),
     callers: List.filled(count, Set()),
@@ -46,7 +48,7 @@ fn Solver.note_calls(edit self, caller: FunctionId, expr: Expr) {
 // Returns whether the assumption is new. One that has been dropped never comes back, so the
 // iteration ends.
 fn Solver.assume(edit self, function: FunctionId, take group: Group) -> Bool {
-  max_groups = 1 + @program.functions[function].parameters.size + max_larger_groups
+  max_groups = 1 + @program.functions[function].parameters.size + @limit
   if @assumed[function].size == max_groups or not @assumed[function].add(group) { return false }
   @facts[function].push(group)
   @due.add(function)

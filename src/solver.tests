@@ -1,4 +1,6 @@
+import random
 import ./parser
+import ./report
 import ./samples
 import ./translation
 
@@ -111,6 +113,80 @@ test "asking only what comes up finds as much as asking everything" {
     exhaustive = Analysis.checked(program, exhaustive_facts(program)) else panic("a fixed point")
     expect translation.translate(analyze(program)) == translation.translate(exhaustive)
   }
+}
+
+const tangled_parameters = 5
+
+// An expression that mostly chooses among its variables, and shuffles them into calls.
+fn tangle(edit rng: random.Rng, functions: Size, scope_size: Size, depth: Int) -> Text {
+  if depth == 0 {
+    return if rng.below(12) == 0 { "1" } else { "x{rng.below(scope_size)}" }
+  }
+
+  first = tangle(edit rng, functions, scope_size, rng.below(depth))
+  second = tangle(edit rng, functions, scope_size, depth - 1)
+  match rng.below(12) {
+    0 => "({first} + {second})"
+    1..=4 => "(if true then {first} else {second})"
+    5 => {
+      mark = if rng.below(4) == 0 { "!" } else { "" }
+      "(let {mark}x{scope_size} = {first} in {tangle(edit rng, functions, scope_size + 1, depth - 1)})"
+    }
+    6 => {
+      if_cell = tangle(edit rng, functions, scope_size + 2, depth - 1)
+      "(case {first} of [] -> {second} | x{scope_size} :: x{scope_size + 1} -> {if_cell})"
+    }
+    else => {
+      arguments = List.filled_by(tangled_parameters, _ => {
+        tangle(edit rng, functions, scope_size, if rng.below(4) == 0 { depth - 1 } else { 0 })
+      })
+
+      "f{rng.below(functions)}({arguments.join(", ")})"
+    }
+  }
+}
+
+// A program whose needs turn on many groups of two or more. It isn't meant to be run.
+fn tangled_program(seed: u64) -> Program {
+  var rng = random.new(seed), source = ""
+  functions = 1 + rng.below(4)
+  for id in 0..functions {
+    parameters = List.filled_by(tangled_parameters, slot => {
+      if rng.below(30) == 0 { "!x{slot}" } else { "x{slot}" }
+    })
+
+    arms = List.filled_by(2, arm => tangle(edit rng, functions, tangled_parameters, 1 + 2 * arm))
+    source.add("fun f{id}({parameters.join(", ")}) = if true then {arms[0]} else {arms[1]}\n")
+  }
+
+  parser.parse(source, :lazy)
+}
+
+const limit_line = "  (the analysis reached its limit, so some needs may be missing)"
+
+// Expects the analysis to find all that an exhaustive one does, or else to say that it may not
+// have. Returns whether it says so.
+fn checked_warning(program: Program, limit: Size) -> Bool {
+  analysis = analyze(program, limit)
+  exhaustive = Analysis.checked(program, exhaustive_facts(program)) else panic("a fixed point")
+  needs_table = report.needs_table(analysis)
+  if report.section("Needs", needs_table).ends_with("\n{limit_line}\n\n") { return true }
+  expect needs_table == report.needs_table(exhaustive)
+  expect translation.translate(analysis) == translation.translate(exhaustive)
+  false
+}
+
+test "whatever the limit, the Needs table has every need or says that it may not" (seed: u64) {
+  _ = checked_warning(tangled_program(seed), each(0, 1, 3))
+}
+
+test "a limit that leaves room for every group is never said to be reached" (seed: u64) {
+  expect not checked_warning(tangled_program(seed), 32 - 1 - tangled_parameters)
+}
+
+test "a low limit is reached by many of those programs, and not by many others" {
+  warnings = List.filled_by(300, seed => checked_warning(tangled_program(u64(seed)), 1))
+  expect 50 < warnings.count(has_warning => has_warning) < 250
 }
 
 test "the check refuses a fact that doesn't follow" {
