@@ -28,6 +28,8 @@ None.
     is still computed at most once.
 16. An argument keeps nothing alive if its parameter is never used, beyond what it takes to compute it.
 17. Saving memory changes no value, count or error, and none of the lines after an error.
+18. A Needs table that doesn't end with the line about the limit has every need that the analysis would
+    find with no limit. A program that stays within the limit never gets that line.
 
 ## Other rules
 - `report` counts both the delays that are written in the eager program and those that are made as its
@@ -41,13 +43,13 @@ None.
 - A mark that's a mistake is reported at the `!`. There may be space between a mark and its name.
 - A marked argument is computed before its call counts toward `--max-calls`.
 - A program may build `1 :: 2` and take it apart, but it's an error in `main`'s value.
-- Only a program's depth is limited. The analysis doesn't give up on a huge one, however long it takes.
+- Nothing limits a program's width, or the time that its analysis takes.
 - A function needs a pair or a list if it needs its outermost shape. The parts stay delayed, even if
   the function goes on to use them all.
 - A function that never returns needs all of its arguments, and the report says that it never returns.
 - The analysis doesn't look at values, so it takes both arms of every `if` and `case` to be possible.
-- It does know that a function needs one of several arguments. It tries at most 1,024 such groups for
-  each function, and keeps the delay where it would take more.
+- The line about the limit is also given if all that may have been lost is that a `let` is needed,
+  though the table has no row for that.
 - Overflow, division by zero and a value of the wrong kind are errors when they're computed. There's
   no type check, and `and` and `or` give their right side as it is. Division rounds down, and only
   numbers can be compared.

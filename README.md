@@ -165,8 +165,17 @@ Each delay in the chain is under way until it has its value, and gives that valu
 Delays that are all made before the first is forced still pile up, and `delays` shows them.
 
 An expression may nest 2,000 levels deep, and each item of a list in brackets is a level, as is each
-mark in a pattern. A program may be of any width, and the analysis never gives up on it. At worst, its
-time grows with the cube of a function's parameters, and with the square of the functions that one
+mark in a pattern. A program may be of any width.
+
+The analysis knows that a function can need one of a group of arguments, as `choose` needs `a` or `b`.
+It tries at most 1,024 groups of two or more for each function. If it would take more, it keeps the
+delay, so the translation is still right, and `report` ends its Needs table with this line:
+
+```text
+  (the analysis reached its limit, so some needs may be missing)
+```
+
+At worst, its time grows with the cube of a function's parameters, and with the square of the functions that one
 calls. Programs that were built to be slow take about 2 seconds at 1,000 parameters and 20 at 2,000,
 or 2 seconds when one function calls 8,000 others and 7 when it calls 16,000.
 
@@ -243,7 +252,8 @@ names that hide each other, nested pairs and lists, marks, and planted mistakes.
   that interpreter finds that what's left to run can reach.
 - The meaning that the proofs use has to give what the machine prints, and no value where that fails.
   They differ in one way: `1 :: 2` is a value in the meaning, but the machine refuses to print it.
-- The analysis has to find as much as an exhaustive search.
+- The analysis has to find as much as an exhaustive search. Under a low limit, it has to do that or
+  else say that it reached the limit.
 
 Other tests cover mistyped programs, the deepest and widest ones, and that a long loop's garbage is
 collected, as is a list that has a name while it's walked, and a pair whose parts are marked. Random

@@ -21,12 +21,21 @@ pub type Facts = List<List<Group>>
 pub data Question { function: FunctionId, group: Group }
 
 // A program, with facts about it that have been checked.
-pub type Analysis { pub readonly program: Program, facts: Facts, is_skipped: Bool }
+pub type Analysis {
+  pub readonly program: Program,
+  facts: Facts,
+  is_skipped: Bool,
+  pub readonly has_reached_limit: Bool = false,  // If so, facts may be missing.
+}
   claim is_fixed_point(@program, @facts)
 
 // Returns none unless each fact follows from a mark, or from its function's body given the facts
 // about its calls.
-pub fn Analysis.checked(program: Program, take facts: Facts) -> Analysis? {
+pub fn Analysis.checked(
+  program: Program,
+  take facts: Facts,
+  has_reached_limit: Bool = false,
+) -> Analysis? {
   claim if result is some(analysis) { analysis.program == program }
 
   if facts.size != program.functions.size { return none }
@@ -36,7 +45,7 @@ pub fn Analysis.checked(program: Program, take facts: Facts) -> Analysis? {
     }
   }
 
-  Analysis { program, facts, is_skipped: false }
+  Analysis { program, facts, is_skipped: false, has_reached_limit }
 }
 
 // An analysis that finds nothing but the marks, to compare with.

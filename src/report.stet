@@ -24,7 +24,9 @@ pub fn needs_table(analysis: Analysis) -> Text {
     rows.push([printer.heading(function), needs_of(analysis, id)])
   }
 
-  unicode.format_table(rows, [])
+  text = unicode.format_table(rows, [])
+  if not analysis.has_reached_limit { return text }
+  "{text}(the analysis reached its limit, so some needs may be missing)\n"
 }
 
 fn needs_of(analysis: Analysis, id: FunctionId) -> Text {

@@ -5,7 +5,7 @@ import ./needs { Analysis, Facts, Group, Question }
 import ./syntax { Expr, FunctionId, Program }
 
 // A function with n parameters has 2^n groups, and a contrived program can ask about them all. Past
-// this many of two or more, the answer is "not known", which only costs a delay.
+// this many of two or more, the answer is "not known", which may cost a need.
 const max_larger_groups = 1_024
 
 type Solver {
@@ -15,6 +15,7 @@ type Solver {
   assumed: List<Set<Group>>,  // every group that has been in `facts`
   callers: List<Set<FunctionId>>,
   due: Set<FunctionId> = Set(),  // the functions to look at in the next round
+  has_reached_limit: Bool = false,
 }
 
 pub fn analyze(program: Program, limit: Size = max_larger_groups) -> Analysis {
@@ -37,7 +38,8 @@ pub fn analyze(program: Program, limit: Size = max_larger_groups) -> Analysis {
 
   solver.settle()
   for function in program.functions { solver.settle_lets(function.body, function.parameters.size) }
-  Analysis.checked(program, solver.facts) else panic("the solver stops only at a fixed point")
+  Analysis.checked(program, solver.facts, solver.has_reached_limit)
+    else panic("the solver stops only at a fixed point")
 }
 
 fn Solver.note_calls(edit self, caller: FunctionId, expr: Expr) {
@@ -49,7 +51,13 @@ fn Solver.note_calls(edit self, caller: FunctionId, expr: Expr) {
 // iteration ends.
 fn Solver.assume(edit self, function: FunctionId, take group: Group) -> Bool {
   max_groups = 1 + @program.functions[function].parameters.size + @limit
-  if @assumed[function].size == max_groups or not @assumed[function].add(group) { return false }
+  if @assumed[function].has(group) { return false }
+  if @assumed[function].size == max_groups {
+    @has_reached_limit = true
+    return false
+  }
+
+  @assumed[function].add(group)
   @facts[function].push(group)
   @due.add(function)
   true

@@ -27,3 +27,29 @@ for ops in 32 64; do
   grep -q -e '^  go(c, n)  *needs c, n$' -e '^  (the analysis reached its limit' out ||
     { echo "a need was lost without a word, at $ops opcodes"; exit 1; }
 done
+
+# `f` can't return without all but one of its xs, and shuffles them into every order. `start` passes
+# `a` for half of them, so showing that it needs `a` takes every group of that size.
+shuffling() {
+  awk -v count="$1" '
+    function xs(from, to, separator,  text, i) {
+      for (i = from; i < to; i++) text = text separator "x" i
+      return text
+    }
+    BEGIN {
+      for (i = 0; i < count; i++) arguments = arguments (i < count / 2 ? ", a" : ", 1")
+      for (i = 1; i < count; i++) sum = sum " + (if n then x" i " else 0" xs(0, i, " + ") ")"
+      print "fun start(n, a) = f(n" arguments ")"
+      print "fun f(n" xs(0, count, ", ") ") = if n then 0" sum
+      print "else if n then f(n" xs(1, count, ", ") ", x0) else f(n, x1, x0" xs(2, count, ", ") ")"
+    }'
+}
+
+# Twelve xs have 924 such groups, and fourteen have 3,432. Only `report` mentions the limit.
+shuffling 12 | "$PROGRAM" report - > out
+grep -q '^  start(n, a)  *needs n, a$' out
+[ "$(sed -n 4p out)" = "" ]
+shuffling 14 | "$PROGRAM" report - > out
+[ "$(sed -n 4,5p out)" = "  (the analysis reached its limit, so some needs may be missing)" ]
+shuffling 14 | "$PROGRAM" compile - > out 2>&1
+[ "$(grep -c limit out)" = 0 ]
