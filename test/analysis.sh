@@ -28,6 +28,16 @@ for ops in 32 64; do
     { echo "a need was lost without a word, at $ops opcodes"; exit 1; }
 done
 
+# Compiles in.lazy to out. Each of these programs takes a second or two at most.
+compile_in_time() {
+  timeout 30 "$PROGRAM" compile in.lazy > out || { echo "too slow, or failed: $1"; exit 1; }
+}
+
+# No register is needed, so each of a thousand opcodes delays its sum.
+interpreter 1000 16 1 > in.lazy
+compile_in_time "1,000 opcodes"
+[ "$(grep -c 'delay(force(r[0-9]*) + force(r[0-9]*))' out)" -eq 1000 ]
+
 # `f` can't return without all but one of its xs, and shuffles them into every order. `start` passes
 # `a` for half of them, so showing that it needs `a` takes every group of that size.
 shuffling() {
