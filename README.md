@@ -175,9 +175,11 @@ delay, so the translation is still right, and `report` ends its Needs table with
   (the analysis reached its limit, so some needs may be missing)
 ```
 
-At worst, its time grows with the cube of a function's parameters, and with the square of the functions that one
-calls. Programs that were built to be slow take about 2 seconds at 1,000 parameters and 20 at 2,000,
-or 2 seconds when one function calls 8,000 others and 7 when it calls 16,000.
+The analysis walks a function's body for each parameter, group and `let` that it has to settle, so its
+time can grow with the square of a wide or deep function's size. A bytecode interpreter with 1,000
+opcodes and 16 registers compiles in under 0.1 seconds. A function with 5,000 parameters, or one that
+calls 40,000 others, takes about half a second. The slowest that has been tried is an interpreter whose
+1,000 opcodes shuffle its registers until the limit is reached, which takes about 5 seconds and 280 MB.
 
 ## What's proved
 ### Of the translation

@@ -17,9 +17,6 @@ pub type Group = List<Slot>
 // The groups of each function.
 pub type Facts = List<List<Group>>
 
-// A call that the facts didn't show to be stuck, with the arguments that were.
-pub data Question { function: FunctionId, group: Group }
-
 // A program, with facts about it that have been checked.
 pub type Analysis {
   pub readonly program: Program,
@@ -86,8 +83,8 @@ pub fn Analysis.needs_variable(self, body: Expr, variable: Slot) -> Bool {
   claim result == @finds_variable_needed(body, variable)
 
   if @is_skipped { return false }
-  var stuck = flags([variable], variable + 1), questions = List<Question>()
-  is_stuck(@facts, body, edit stuck, edit questions)
+  var stuck = flags([variable], variable + 1)
+  is_stuck(@facts, body, edit stuck)
 }
 
 pub spec fn Analysis.finds_variable_needed(self, body: Expr, variable: Int) -> Bool {
@@ -104,8 +101,8 @@ fn follows(facts: Facts, function: Function, group: Group) -> Bool {
   claim result == is_borne_out(facts, function, group)
 
   if has_mark(function, group) { return true }
-  var stuck = flags(group, function.parameters.size), questions = List<Question>()
-  is_stuck(facts, function.body, edit stuck, edit questions)
+  var stuck = flags(group, function.parameters.size)
+  is_stuck(facts, function.body, edit stuck)
 }
 
 // A call is stuck if a marked argument is, whatever the function's body does.
@@ -120,74 +117,54 @@ pub fn flags(group: [Slot], scope_size: Size) -> List<Bool> {
   List.filled_by(scope_size, slot => group.has(slot))
 }
 
-// Says whether an expression is sure to be stuck, given which of its variables are. It adds to
-// `questions` the calls that more facts could settle.
-pub fn is_stuck(
-  facts: Facts,
-  expr: Expr,
-  edit stuck: List<Bool>,
-  edit questions: List<Question>,
-) -> Bool {
+// Says whether an expression is sure to be stuck, given which of its variables are.
+pub fn is_stuck(facts: Facts, expr: Expr, edit stuck: List<Bool>) -> Bool {
   claim stuck == old stuck and result == looks_stuck(facts, expr, stuck)
 
   match expr {
     :constant(_) | :join(_, _, _) | :delay(_) | :force(_) => false
     :error(_) => true
     :variable(slot) => stuck[slot]
-    :operation(_, left, right) => is_stuck(facts, left, edit stuck, edit questions)
-      or is_stuck(facts, right, edit stuck, edit questions)
-    :branch(condition, if_true, if_false) => is_stuck(facts, condition, edit stuck, edit questions)
-      or (is_stuck(facts, if_true, edit stuck, edit questions)
-        and is_stuck(facts, if_false, edit stuck, edit questions))
+    :operation(_, left, right) =>
+      is_stuck(facts, left, edit stuck) or is_stuck(facts, right, edit stuck)
+    :branch(condition, if_true, if_false) => is_stuck(facts, condition, edit stuck)
+      or (is_stuck(facts, if_true, edit stuck) and is_stuck(facts, if_false, edit stuck))
     :bind(binder, value, body) => {
-      is_value_stuck = is_stuck(facts, value, edit stuck, edit questions)
+      is_value_stuck = is_stuck(facts, value, edit stuck)
       (binder.is_marked and is_value_stuck)
-        or is_stuck_with([is_value_stuck], facts, body, edit stuck, edit questions)
+        or is_stuck_with([is_value_stuck], facts, body, edit stuck)
     }
-    :split_pair(pair, _, body) => is_stuck(facts, pair, edit stuck, edit questions)
-      or is_stuck_with([false, false], facts, body, edit stuck, edit questions)
-    :split_list(list, if_empty, _, if_cell) => is_stuck(facts, list, edit stuck, edit questions)
-      or (is_stuck(facts, if_empty, edit stuck, edit questions)
-        and is_stuck_with([false, false], facts, if_cell, edit stuck, edit questions))
+    :split_pair(pair, _, body) =>
+      is_stuck(facts, pair, edit stuck) or is_stuck_with([false, false], facts, body, edit stuck)
+    :split_list(list, if_empty, _, if_cell) => is_stuck(facts, list, edit stuck)
+      or (is_stuck(facts, if_empty, edit stuck)
+        and is_stuck_with([false, false], facts, if_cell, edit stuck))
     :call(function, arguments) => {
-      stuck_arguments =
-        arguments.map(argument => is_stuck(facts, argument, edit stuck, edit questions))
-      is_call_stuck(facts, function, stuck_arguments, edit questions)
+      stuck_arguments = arguments.map(argument => is_argument_stuck(facts, argument, edit stuck))
+      is_call_stuck(facts, function, stuck_arguments)
     }
   }
 }
 
-fn is_stuck_with(
-  new_variables: [Bool],
-  facts: Facts,
-  body: Expr,
-  edit stuck: List<Bool>,
-  edit questions: List<Question>,
-) -> Bool {
+// Most arguments are variables, which aren't worth a call.
+inline fn is_argument_stuck(facts: Facts, argument: Expr, edit stuck: List<Bool>) -> Bool {
+  claim stuck == old stuck and result == looks_stuck(facts, argument, stuck)
+
+  if argument is :variable(slot) { stuck[slot] } else { is_stuck(facts, argument, edit stuck) }
+}
+
+fn is_stuck_with(new_variables: [Bool], facts: Facts, body: Expr, edit stuck: List<Bool>) -> Bool {
   claim stuck == old stuck and result == looks_stuck(facts, body, stuck + new_variables)
 
   outer_size = stuck.size
   stuck.extend(new_variables)
-  answer = is_stuck(facts, body, edit stuck, edit questions)
+  answer = is_stuck(facts, body, edit stuck)
   stuck.truncate(outer_size)
   answer
 }
 
-fn is_call_stuck(
-  facts: Facts,
-  function: FunctionId,
-  stuck_arguments: [Bool],
-  edit questions: List<Question>,
-) -> Bool {
+fn is_call_stuck(facts: Facts, function: FunctionId, stuck_arguments: [Bool]) -> Bool {
   claim result == has_stuck_group(facts, function, stuck_arguments)
 
-  if facts[function].any(group => group.all(slot => stuck_arguments[slot])) { return true }
-
-  var group = Group()
-  for slot, is_member in stuck_arguments {
-    if is_member { group.push(slot) }
-  }
-
-  questions.push(Question { function, group })
-  false
+  facts[function].any(group => group.all(slot => stuck_arguments[slot]))
 }

@@ -1,20 +1,26 @@
 // Finds the facts about a program, by iterating to a fixed point. It starts by assuming that every
-// function needs every argument, and drops each assumption that the function's body doesn't bear
-// out. That may undo its callers' assumptions, so they're looked at again, until nothing changes.
-import ./needs { Analysis, Facts, Group, Question }
+// function needs every argument. When a function's body doesn't bear an assumption out, it has
+// found a way to return, and drops every assumption that this rules out. That may undo those of its
+// callers that rested on one, so they're looked at again, until nothing changes.
+import ./beliefs { AssumptionId, Beliefs, Way }
+import ./needs { Analysis, Facts, Group }
 import ./syntax { Expr, FunctionId, Program }
+import ./verdicts { Assumption, Subject }
 
 // A function with n parameters has 2^n groups, and a contrived program can ask about them all. Past
 // this many of two or more, the answer is "not known", which may cost a need.
 const max_larger_groups = 1_024
 
+type Status = unchecked | rests_on(List<Assumption>) | dropped
+
 type Solver {
   program: read Program,
-  limit: Size,
-  facts: Facts,
-  assumed: List<Set<Group>>,  // every group that has been in `facts`
-  callers: List<Set<FunctionId>>,
-  due: Set<FunctionId> = Set(),  // the functions to look at in the next round
+  beliefs: List<Beliefs>,
+  statuses: List<List<Status>>,  // for each function, by AssumptionId
+  callers: List<List<FunctionId>>,
+  reviews: List<Size>,  // how often each function has been looked at
+  is_due: List<Bool>,
+  due: Heap<(Size, FunctionId)> = Heap(),  // the functions to look at, each after its `reviews`
   has_reached_limit: Bool = false,
 }
 
@@ -24,82 +30,130 @@ pub fn analyze(program: Program, limit: Size = max_larger_groups) -> Analysis {
   count = program.functions.size
   var solver = Solver {
     program,
-    limit,
-    facts: List.filled(count, []),
-    assumed: List.filled(count, Set()),
-    callers: List.filled(count, Set()),
+    beliefs: program.functions.map(function => Beliefs(1 + function.parameters.size + limit)),
+    statuses: List.filled(count, []),
+    callers: List.filled(count, []),
+    is_due: List.filled(count, false),
+    reviews: List.filled(count, 0),
   }
 
   for id, function in program.functions {
     solver.note_calls(id, function.body)
-    _ = solver.assume(id, [])
-    for slot in 0..function.parameters.size { _ = solver.assume(id, [slot]) }
+    solver.assume(id, [])
+    for slot in 0..function.parameters.size { solver.assume(id, [slot]) }
   }
 
   solver.settle()
   for function in program.functions { solver.settle_lets(function.body, function.parameters.size) }
-  Analysis.checked(program, solver.facts, solver.has_reached_limit)
+  facts: Facts =
+    solver.beliefs.map(beliefs => beliefs.standing_ids().map(id => copy beliefs.group(id)))
+  Analysis.checked(program, facts, solver.has_reached_limit)
     else panic("the solver stops only at a fixed point")
 }
 
 fn Solver.note_calls(edit self, caller: FunctionId, expr: Expr) {
-  if expr is :call(function, _) { @callers[function].add(caller) }
+  if expr is :call(function, _) and @callers[function].last() != caller {
+    @callers[function].push(caller)
+  }
+
   expr.each_child((child, _) => @note_calls(caller, child))
 }
 
-// Returns whether the assumption is new. One that has been dropped never comes back, so the
-// iteration ends.
-fn Solver.assume(edit self, function: FunctionId, take group: Group) -> Bool {
-  max_groups = 1 + @program.functions[function].parameters.size + @limit
-  if @assumed[function].has(group) { return false }
-  if @assumed[function].size == max_groups {
-    @has_reached_limit = true
-    return false
-  }
-
-  @assumed[function].add(group)
-  @facts[function].push(group)
-  @due.add(function)
-  true
+// A group that has been dropped is ruled out for good, and never comes back. So the iteration ends.
+fn Solver.assume(edit self, function: FunctionId, take group: Group) {
+  @beliefs[function].assume(group)
+  @statuses[function].push(:unchecked)
+  @make_due(function)
 }
 
+fn Solver.make_due(edit self, function: FunctionId) {
+  if not replace(edit @is_due[function], true) {
+    @due.push((@reviews[function], function), (a, b) => a < b)
+  }
+}
+
+// The function that's been looked at least goes first. So one that calls thousands of others waits
+// for them, and isn't walked again each time that one of them changes.
 fn Solver.settle(edit self) {
-  while not @due.is_empty() {
-    for function in replace(edit @due, Set()) { @review(function) }
+  while @due.pop((a, b) => a < b) is some((_, function)) {
+    @is_due[function] = false
+    @reviews[function] += 1
+    @review(function)
   }
 }
 
 fn Solver.review(edit self, id: FunctionId) {
   program = @program
   function = program.functions[id]
-  for group in copy @facts[id] {
+  var has_dropped = false
+  for assumption in @beliefs[id].standing_ids() {
+    if not @is_in_doubt(id, assumption) { continue }
+    group = copy @beliefs[id].group(assumption)
     if needs.has_mark(function, group) { continue }
-    if not @is_stuck(function.body, group, function.parameters.size) {
-      @facts[id].retain(other => other != group)
-      @due.add_all(@callers[id])
+    match @judge(:function_body, function.body, group, function.parameters.size) {
+      :stuck(rests_on) => @statuses[id][assumption] = :rests_on(rests_on)
+      :returns(way) => {
+        @learn(id, way)
+        has_dropped = true
+      }
+    }
+  }
+
+  if not has_dropped { return }
+  for caller in copy @callers[id] { @make_due(caller) }
+}
+
+fn Solver.is_in_doubt(self, function: FunctionId, id: AssumptionId) -> Bool {
+  match @statuses[function][id] {
+    :unchecked => true
+    :rests_on(others) => others.any(other => @statuses[other.function][other.id] is :dropped)
+    :dropped => false
+  }
+}
+
+type Judgment = stuck(rests_on: List<Assumption>) | returns(Way)
+
+// Assumes the best about each new question that the expression raises, for `settle` to review.
+fn Solver.judge(
+  edit self,
+  subject: Subject,
+  expr: Expr,
+  group: Group,
+  scope_size: Size,
+) -> Judgment {
+  loop {
+    match take verdicts.of(@beliefs, subject, expr, group, scope_size) {
+      :stuck(rests_on) => return :stuck(rests_on)
+      :returns(way, has_reached_limit) => {
+        if has_reached_limit { @has_reached_limit = true }
+        return :returns(way)
+      }
+      :open(questions) => for question in take questions {
+        beliefs = @beliefs[question.function]
+        count = @program.functions[question.function].parameters.size
+        if not beliefs.is_full()
+            and beliefs.covering(count, slot => question.stuck.has(slot)) is none {
+          @assume(question.function, question.stuck.list())
+        }
+      }
     }
   }
 }
 
-// Assumes the best about each new question that the expression raises, for `settle` to review.
-fn Solver.is_stuck(edit self, expr: Expr, group: Group, scope_size: Size) -> Bool {
-  var stuck = needs.flags(group, scope_size)
-  loop {
-    var questions = List<Question>(), has_assumed = false
-    if needs.is_stuck(@facts, expr, edit stuck, edit questions) { return true }
-    for question in take questions {
-      if @assume(question.function, question.group) { has_assumed = true }
-    }
-
-    if not has_assumed { return false }
+// Notes a way for the function's body to return. A call also uses each argument that's marked.
+fn Solver.learn(edit self, function: FunctionId, take way: Way) {
+  for slot, parameter in @program.functions[function].parameters {
+    if parameter.is_marked { way.add(slot) }
   }
+
+  for id in @beliefs[function].learn(way) { @statuses[function][id] = :dropped }
 }
 
 // Finds the facts that it takes to say whether each unmarked `let` needs its variable.
 fn Solver.settle_lets(edit self, expr: Expr, scope_size: Size) {
   if expr is :bind(binder, _, body) and not binder.is_marked {
     loop {
-      _ = @is_stuck(body, [scope_size], scope_size + 1)
+      _ = @judge(:let_body, body, [scope_size], scope_size + 1)
       if @due.is_empty() { break }
       @settle()
     }

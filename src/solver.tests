@@ -1,5 +1,7 @@
 import random
+import ./needs { Facts }
 import ./parser
+import ./printer
 import ./report
 import ./samples
 import ./translation
@@ -90,9 +92,9 @@ fn exhaustive_facts(program: Program) -> Facts {
     before = copy facts
     for id, function in program.functions {
       facts[id].retain(group => {
-        var stuck = needs.flags(group, function.parameters.size), questions = List<Question>()
+        var stuck = needs.flags(group, function.parameters.size)
         group.any(slot => function.parameters[slot].is_marked)
-          or needs.is_stuck(before, function.body, edit stuck, edit questions)
+          or needs.is_stuck(before, function.body, edit stuck)
       })
     }
 
@@ -137,9 +139,11 @@ fn tangle(edit rng: random.Rng, functions: Size, scope_size: Size, depth: Int) -
       "(case {first} of [] -> {second} | x{scope_size} :: x{scope_size + 1} -> {if_cell})"
     }
     else => {
-      arguments = List.filled_by(tangled_parameters, _ => {
-        tangle(edit rng, functions, scope_size, if rng.below(4) == 0 { depth - 1 } else { 0 })
-      })
+      var arguments = List.filled_by(tangled_parameters, slot => "x{slot}")
+      rng.shuffle(edit arguments)
+      for at in 0..rng.below(3) {
+        arguments[at] = if at == 0 { first } else { second }
+      }
 
       "f{rng.below(functions)}({arguments.join(", ")})"
     }
@@ -155,9 +159,14 @@ fn tangled_program(seed: u64) -> Program {
       if rng.below(30) == 0 { "!x{slot}" } else { "x{slot}" }
     })
 
-    arms = List.filled_by(2, arm => tangle(edit rng, functions, tangled_parameters, 1 + 2 * arm))
-    source.add("fun f{id}({parameters.join(", ")}) = if true then {arms[0]} else {arms[1]}\n")
+    sum = List.filled_by(1 + rng.below(6), _ => "x{rng.below(tangled_parameters)}").join(" + ")
+    other = tangle(edit rng, functions, tangled_parameters, 3)
+    source.add("fun f{id}({parameters.join(", ")}) = if true then {sum} else {other}\n")
   }
+
+  // Whether this needs `a` turns on a group of any size.
+  arguments = List.filled_by(tangled_parameters, _ => if rng.below(4) == 0 { "b" } else { "a" })
+  source.add("fun start(a, b) = f0({arguments.join(", ")})")
 
   parser.parse(source, :lazy)
 }
@@ -187,6 +196,26 @@ test "a limit that leaves room for every group is never said to be reached" (see
 test "a low limit is reached by many of those programs, and not by many others" {
   warnings = List.filled_by(300, seed => checked_warning(tangled_program(u64(seed)), 1))
   expect 50 < warnings.count(has_warning => has_warning) < 250
+}
+
+test "parameters past the first 64 are followed as the first are" (seed: u64) {
+  // Each function gets more parameters in front, which nothing uses.
+  unused = List.filled_by(62, _ => "_")
+  program = tangled_program(seed)
+  var text = printer.program_text(program)
+  for id in 0..program.functions.size - 1 {
+    text = text
+      .replace("f{id}(", "f{id}({"0, ".repeat(unused.size)}")
+      .replace("fun f{id}({"0, ".repeat(unused.size)}", "fun f{id}({unused.join(", ")}, ")
+  }
+
+  (narrow, wide) = (analyze(program), analyze(parser.parse(text, :lazy)))
+  for id, function in program.functions {
+    offset = wide.program.functions[id].parameters.size - function.parameters.size
+    for slot in 0..function.parameters.size {
+      expect wide.needs_argument(id, offset + slot) == narrow.needs_argument(id, slot)
+    }
+  }
 }
 
 test "the check refuses a fact that doesn't follow" {

@@ -22,11 +22,11 @@ interpreter() {
     }'
 }
 
-# `go` can't return without `n`. The table has to say so, or else that it may be missing a need.
-for ops in 32 64; do
-  interpreter $ops 16 1 | "$PROGRAM" report - > out
-  grep -q -e '^  go(c, n)  *needs c, n$' -e '^  (the analysis reached its limit' out ||
-    { echo "a need was lost without a word, at $ops opcodes"; exit 1; }
+# `go` can't return without `n`, and showing that takes few groups.
+for ops in 32 64 1000; do
+  interpreter $ops 16 1 | timeout 30 "$PROGRAM" report - > out
+  grep -q '^  go(c, n)  *needs c, n$' out || { echo "a need was lost, at $ops opcodes"; exit 1; }
+  [ "$(grep -c 'its limit' out)" = 0 ]
 done
 
 # Compiles in.lazy to out. Each of these programs takes a second or two at most.

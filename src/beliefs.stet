@@ -1,0 +1,97 @@
+// What the solver believes of one function: the groups that are assumed to be facts about it, and
+// the ways that it's been found to return.
+import bitset { BitSet }
+import ./needs { Group }
+import ./syntax { Slot }
+
+// A group's position among all those that have been assumed of its function.
+pub type AssumptionId = Size
+
+// The parameters that a function uses on one path to a value. It isn't stuck if only others are.
+pub type Way = BitSet
+
+// Most of the solver's time can go into searching these, so each has a word beside it, with a bit
+// for each of the first 64 slots. That's enough to pass over most.
+data Standing { first_bits: u64, id: AssumptionId }
+data KnownWay { first_bits: u64, slots: Way }
+
+// No assumption that stands is ruled out by a way.
+pub type Beliefs {
+  max_groups: Size,
+  assumed: List<Group> = [],
+  standing: List<Standing> = [],
+  ways: List<KnownWay> = [],
+}
+
+pub fn Beliefs.new(max_groups: Size) -> Beliefs { Beliefs { max_groups } }
+
+pub fn Beliefs.is_full(self) -> Bool { @assumed.size == @max_groups }
+
+pub fn Beliefs.group(self, id: AssumptionId) -> read Group { @assumed[id] }
+
+pub fn Beliefs.standing_ids(self) -> List<AssumptionId> { @standing.map(standing => standing.id) }
+
+// Returns an assumption that says that a call is stuck, given which of its arguments are.
+pub fn Beliefs.covering(self, count: Size, is_stuck: fn(Slot) -> Bool) -> AssumptionId? {
+  others = ~word_where(0, count, is_stuck)
+  found = @standing.first_where(standing => {
+    (standing.first_bits & others) == 0 and @assumed[standing.id].all(slot => is_stuck(slot))
+  })
+
+  found?.id
+}
+
+// Returns a way for a call to return, though these arguments are stuck. A later way rules out
+// something that the earlier ones don't, so it's likelier to be short.
+pub fn Beliefs.way_around(self, stuck: BitSet) -> read Way? {
+  bits = first_word(stuck)
+  last = stuck.last() else -1  // In a wide function, testing one slot first saves reading them all.
+  at = try @ways.find_last_where(way => {
+    (way.first_bits & bits) == 0 and not way.slots.has(last) and not way.slots.has_any(stuck)
+  })
+
+  @ways[at].slots
+}
+
+pub fn Beliefs.assume(edit self, take group: Group) {
+  require not @is_full()
+
+  var first_bits = u64(0)
+  for slot in group {
+    if slot < 64 { first_bits |= u64(1) << slot }
+  }
+
+  @standing.push(Standing { first_bits, id: @assumed.size })
+  @assumed.push(group)
+}
+
+// Drops each assumption that the way rules out, and returns those.
+pub fn Beliefs.learn(edit self, take slots: Way) -> List<AssumptionId> {
+  way = KnownWay { first_bits: first_word(slots), slots }
+  var dropped = List<AssumptionId>()
+  @standing.retain(standing => {
+    stands = (standing.first_bits & way.first_bits) != 0
+      or @assumed[standing.id].any(slot => way.slots.has(slot))
+    if not stands { dropped.push(standing.id) }
+    stands
+  })
+
+  @ways.push(way)
+  dropped
+}
+
+fn first_word(slots: BitSet) -> u64 { slots.key().first() else 0 }
+
+pub fn slots_where(count: Size, is_member: fn(Slot) -> Bool) -> BitSet {
+  BitSet.of_words(List.filled_by(count.ceil_div(64), at => word_where(64 * at, count, is_member)))
+}
+
+// Has a bit for each of up to 64 slots.
+fn word_where(from: Slot, count: Size, is_member: fn(Slot) -> Bool) -> u64 {
+  var word = u64(0)
+  for bit in 0..min(64, count - from) {
+    if is_member(from + bit) { word |= u64(1) << bit }
+  }
+
+  word
+}
