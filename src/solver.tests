@@ -193,6 +193,11 @@ test "a limit that leaves room for every group is never said to be reached" (see
   expect not checked_warning(tangled_program(seed), 32 - 1 - tangled_parameters)
 }
 
+test "the table warns if the limit has only cost a `let` its need" {
+  program = parser.parse("fun f(c) = let x = 1 + 2 in choose(c, x, x) {choose}", :lazy)
+  expect checked_warning(program, 0) and not checked_warning(program, 1)
+}
+
 test "a low limit is reached by many of those programs, and not by many others" {
   warnings = List.filled_by(300, seed => checked_warning(tangled_program(u64(seed)), 1))
   expect 50 < warnings.count(has_warning => has_warning) < 250
