@@ -8,28 +8,25 @@ None.
    value lazily has none after it.
 2. An argument is evaluated early only when the function can't return without it. It can't return
    without a marked one.
-3. A delayed value is computed at most once, however often it's used.
-4. The eager program that's printed is the one that was counted: it reads back unchanged, and runs.
+3. A value is computed at most once, however often it's used, whether it's delayed, marked or in a
+   chain of delays.
+4. A marked value is always computed before its body or arm starts. A program with marks that returns a
+   value returns the same one without them.
 5. The analysis never makes a program that returns create more delays, or make more calls.
-6. A mistake in a program gets a message and an exit code, and never a crash or a wrong number.
-7. A list that's walked once, and that nothing left to run can reach, takes no more memory when it's
-   long than when it's short, whether or not it has a name.
-8. Nothing is forgotten that the run goes on to use.
-9. A program with marks that returns a value returns the same one without them.
-10. A marked value is always computed before its body or arm starts, and still at most once.
-11. The rows of `delays` are exactly the delays that `compile` writes, and their created and computed
-    counts add up to `report`'s.
-12. The lines after a run's error give the calls and delays that are under way, in order. None that has
-    finished appears, and every one but the innermost is counted exactly once.
-13. Those lines change nothing on standard output, in the exit code or in the error's first line.
-14. A loop of tail calls takes no more memory when it's long than when it's short, however many
-    functions it goes through, though all of its calls are under way.
-15. Nor does a chain of delays that each end by forcing the next, though all of them are under way. Each
-    is still computed at most once.
-16. An argument keeps nothing alive if its parameter is never used, beyond what it takes to compute it.
-17. Saving memory changes no value, count or error, and none of the lines after an error.
-18. A Needs table that doesn't end with the line about the limit has every need that the analysis would
-    find with no limit. A program that stays within the limit never gets that line.
+6. A Needs table that doesn't end with the line about the limit has every need that the analysis would
+   find with no limit. A program that stays within the limit never gets that line.
+7. The eager program that's printed is the one that's counted. It reads back unchanged, and runs. The
+   rows of `delays` are exactly its delays, and their created and computed counts add up to `report`'s.
+8. A mistake in a program gets a message and an exit code, and never a crash or a wrong number.
+9. The lines after a run's error give the calls and delays that are under way, in order. None that has
+   finished appears, and every one but the innermost is counted exactly once.
+10. None of these takes more memory when it's long than when it's short:
+    - a list that's walked once, and that nothing left to run can reach, whether or not it has a name.
+      An argument whose parameter is never used reaches nothing, beyond what it takes to compute it.
+    - a loop of tail calls, however many functions it goes through, though all of them are under way.
+    - a chain of delays that each end by forcing the next, though all of them are under way.
+11. Nothing is forgotten that the run goes on to use, so saving memory changes no value, count or error,
+    and none of the lines after an error.
 
 ## Other rules
 - `report` counts both the delays that are written in the eager program and those that are made as its
