@@ -2,6 +2,7 @@
 // function needs every argument. When a function's body doesn't bear an assumption out, it has
 // found a way to return, and drops every assumption that this rules out. That may undo those of its
 // callers that rested on one, so they're looked at again, until nothing changes.
+import ./agenda { Agenda }
 import ./beliefs { AssumptionId, Beliefs, Way }
 import ./needs { Analysis, Facts, Group }
 import ./syntax { Expr, FunctionId, Program }
@@ -17,10 +18,7 @@ type Solver {
   program: read Program,
   beliefs: List<Beliefs>,
   statuses: List<List<Status>>,  // for each function, by AssumptionId
-  callers: List<List<FunctionId>>,
-  reviews: List<Size>,  // how often each function has been looked at
-  is_due: List<Bool>,
-  due: Heap<(Size, FunctionId)> = Heap(),  // the functions to look at, each after its `reviews`
+  agenda: Agenda,
   has_reached_limit: Bool = false,
 }
 
@@ -32,13 +30,10 @@ pub fn analyze(program: Program, limit: Size = max_larger_groups) -> Analysis {
     program,
     beliefs: program.functions.map(function => Beliefs(1 + function.parameters.size + limit)),
     statuses: List.filled(count, []),
-    callers: List.filled(count, []),
-    is_due: List.filled(count, false),
-    reviews: List.filled(count, 0),
+    agenda: Agenda(program),
   }
 
   for id, function in program.functions {
-    solver.note_calls(id, function.body)
     solver.assume(id, [])
     for slot in 0..function.parameters.size { solver.assume(id, [slot]) }
   }
@@ -51,35 +46,15 @@ pub fn analyze(program: Program, limit: Size = max_larger_groups) -> Analysis {
     else panic("the solver stops only at a fixed point")
 }
 
-fn Solver.note_calls(edit self, caller: FunctionId, expr: Expr) {
-  if expr is :call(function, _) and @callers[function].last() != caller {
-    @callers[function].push(caller)
-  }
-
-  expr.each_child((child, _) => @note_calls(caller, child))
-}
-
 // A group that has been dropped is ruled out for good, and never comes back. So the iteration ends.
 fn Solver.assume(edit self, function: FunctionId, take group: Group) {
   @beliefs[function].assume(group)
   @statuses[function].push(:unchecked)
-  @make_due(function)
+  @agenda.add(function)
 }
 
-fn Solver.make_due(edit self, function: FunctionId) {
-  if not replace(edit @is_due[function], true) {
-    @due.push((@reviews[function], function), (a, b) => a < b)
-  }
-}
-
-// The function that's been looked at least goes first. So one that calls thousands of others waits
-// for them, and isn't walked again each time that one of them changes.
 fn Solver.settle(edit self) {
-  while @due.pop((a, b) => a < b) is some((_, function)) {
-    @is_due[function] = false
-    @reviews[function] += 1
-    @review(function)
-  }
+  while @agenda.take_next() is some(function) { @review(function) }
 }
 
 fn Solver.review(edit self, id: FunctionId) {
@@ -99,8 +74,7 @@ fn Solver.review(edit self, id: FunctionId) {
     }
   }
 
-  if not has_dropped { return }
-  for caller in copy @callers[id] { @make_due(caller) }
+  if has_dropped { @agenda.add_callers_of(id) }
 }
 
 fn Solver.is_in_doubt(self, function: FunctionId, id: AssumptionId) -> Bool {
@@ -154,7 +128,7 @@ fn Solver.settle_lets(edit self, expr: Expr, scope_size: Size) {
   if expr is :bind(binder, _, body) and not binder.is_marked {
     loop {
       _ = @judge(:let_body, body, [scope_size], scope_size + 1)
-      if @due.is_empty() { break }
+      if @agenda.is_empty() { break }
       @settle()
     }
   }
