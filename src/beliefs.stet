@@ -2,40 +2,60 @@
 // the ways that it's been found to return.
 import bitset { BitSet }
 import ./needs { Group }
-import ./syntax { Slot }
+import ./syntax { FunctionId, Slot }
 
 // A group's position among all those that have been assumed of its function.
 pub type AssumptionId = Size
+
+pub data Assumption { function: FunctionId, id: AssumptionId }
+
+// An assumption that stands. `rests_on` is none until the function's body has borne it out.
+data Standing { group: Group, rests_on: List<Assumption>? = none }
 
 // The parameters that a function uses on one path to a value. It isn't stuck if only others are.
 pub type Way = BitSet
 
 // Most of the solver's time can go into searching these, so each has a word beside it, with a bit
 // for each of the first 64 slots. That's enough to pass over most.
-data Standing { first_bits: u64, id: AssumptionId }
+data IndexEntry { first_bits: u64, id: AssumptionId }
 data KnownWay { first_bits: u64, slots: Way }
 
 // No assumption that stands is ruled out by a way.
 pub type Beliefs {
   max_groups: Size,
-  assumed: List<Group> = [],
-  standing: List<Standing> = [],
+  assumed: List<Standing?> = [],  // by AssumptionId, and none once it's dropped
+  index: List<IndexEntry> = [],   // so that a search needn't step over those that were dropped
   ways: List<KnownWay> = [],
 }
+  // The index only follows `assumed`, which alone says what stands.
+  claim every entry in @index { entry.id < @assumed.size and @assumed[entry.id] is not none }
+  claim every id, standing in @assumed {
+    standing is none or any entry in @index { entry.id == id }
+  }
 
 pub fn Beliefs.new(max_groups: Size) -> Beliefs { Beliefs { max_groups } }
 
 pub fn Beliefs.is_full(self) -> Bool { @assumed.size == @max_groups }
 
-pub fn Beliefs.group(self, id: AssumptionId) -> read Group { @assumed[id] }
+pub fn Beliefs.group(self, id: AssumptionId) -> read Group {
+  standing = @assumed[id] else panic("an assumption isn't read once it's dropped")
+  standing.group
+}
 
-pub fn Beliefs.standing_ids(self) -> List<AssumptionId> { @standing.map(standing => standing.id) }
+pub fn Beliefs.standing_ids(self) -> List<AssumptionId> { @index.map(entry => entry.id) }
+
+// Says whether an assumption stands, but was never borne out or rests on one that's been dropped.
+pub fn is_in_doubt(all_beliefs: [Beliefs], assumption: Assumption) -> Bool {
+  standing = all_beliefs[assumption.function].assumed[assumption.id] else return false
+  rests_on = standing.rests_on else return true
+  rests_on.any(other => all_beliefs[other.function].assumed[other.id] is none)
+}
 
 // Returns an assumption that says that a call is stuck, given which of its arguments are.
 pub fn Beliefs.covering(self, count: Size, is_stuck: fn(Slot) -> Bool) -> AssumptionId? {
   others = ~word_where(0, count, is_stuck)
-  found = @standing.first_where(standing => {
-    (standing.first_bits & others) == 0 and @assumed[standing.id].all(slot => is_stuck(slot))
+  found = @index.first_where(entry => {
+    (entry.first_bits & others) == 0 and @group(entry.id).all(slot => is_stuck(slot))
   })
 
   found?.id
@@ -61,23 +81,29 @@ pub fn Beliefs.assume(edit self, take group: Group) {
     if slot < 64 { first_bits |= u64(1) << slot }
   }
 
-  @standing.push(Standing { first_bits, id: @assumed.size })
-  @assumed.push(group)
+  @index.push(IndexEntry { first_bits, id: @assumed.size })
+  @assumed.push(Standing { group })
 }
 
-// Drops each assumption that the way rules out, and returns those.
-pub fn Beliefs.learn(edit self, take slots: Way) -> List<AssumptionId> {
-  way = KnownWay { first_bits: first_word(slots), slots }
-  var dropped = List<AssumptionId>()
-  @standing.retain(standing => {
-    stands = (standing.first_bits & way.first_bits) != 0
-      or @assumed[standing.id].any(slot => way.slots.has(slot))
-    if not stands { dropped.push(standing.id) }
-    stands
-  })
+// Notes that the function's body bears the assumption out, as long as those others stand.
+pub fn Beliefs.confirm(edit self, id: AssumptionId, take rests_on: List<Assumption>) {
+  edit standing = @assumed[id] else panic("only an assumption that stands is reviewed")
+  standing.rests_on = rests_on
+}
 
+// Drops each assumption that the way rules out.
+pub fn Beliefs.learn(edit self, take slots: Way) {
+  way = KnownWay { first_bits: first_word(slots), slots }
+  for entry in @index {
+    if (entry.first_bits & way.first_bits) == 0
+        and @assumed[entry.id] is some(standing)
+        and not standing.group.any(slot => way.slots.has(slot)) {
+      @assumed[entry.id] = none
+    }
+  }
+
+  @index.retain(entry => @assumed[entry.id] is not none)
   @ways.push(way)
-  dropped
 }
 
 fn first_word(slots: BitSet) -> u64 { slots.key().first() else 0 }

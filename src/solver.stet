@@ -3,21 +3,18 @@
 // found a way to return, and drops every assumption that this rules out. That may undo those of its
 // callers that rested on one, so they're looked at again, until nothing changes.
 import ./agenda { Agenda }
-import ./beliefs { AssumptionId, Beliefs, Way }
+import ./beliefs { Assumption, Beliefs, Way, is_in_doubt }
 import ./needs { Analysis, Facts, Group }
 import ./syntax { Expr, FunctionId, Program }
-import ./verdicts { Assumption, Subject }
+import ./verdicts { Subject }
 
 // A function with n parameters has 2^n groups, and a contrived program can ask about them all. Past
 // this many of two or more, the answer is "not known", which may cost a need.
 const max_larger_groups = 1_024
 
-type Status = unchecked | rests_on(List<Assumption>) | dropped
-
 type Solver {
   program: read Program,
-  beliefs: List<Beliefs>,
-  statuses: List<List<Status>>,  // for each function, by AssumptionId
+  beliefs: List<Beliefs>,  // for each function
   agenda: Agenda,
   has_reached_limit: Bool = false,
 }
@@ -25,11 +22,9 @@ type Solver {
 pub fn analyze(program: Program, limit: Size = max_larger_groups) -> Analysis {
   claim result.program == program
 
-  count = program.functions.size
   var solver = Solver {
     program,
     beliefs: program.functions.map(function => Beliefs(1 + function.parameters.size + limit)),
-    statuses: List.filled(count, []),
     agenda: Agenda(program),
   }
 
@@ -49,7 +44,6 @@ pub fn analyze(program: Program, limit: Size = max_larger_groups) -> Analysis {
 // A group that has been dropped is ruled out for good, and never comes back. So the iteration ends.
 fn Solver.assume(edit self, function: FunctionId, take group: Group) {
   @beliefs[function].assume(group)
-  @statuses[function].push(:unchecked)
   @agenda.add(function)
 }
 
@@ -62,11 +56,11 @@ fn Solver.review(edit self, id: FunctionId) {
   function = program.functions[id]
   var has_dropped = false
   for assumption in @beliefs[id].standing_ids() {
-    if not @is_in_doubt(id, assumption) { continue }
+    if not is_in_doubt(@beliefs, Assumption { function: id, id: assumption }) { continue }
     group = copy @beliefs[id].group(assumption)
     if needs.has_mark(function, group) { continue }
     match @judge(:function_body, function.body, group, function.parameters.size) {
-      :stuck(rests_on) => @statuses[id][assumption] = :rests_on(rests_on)
+      :stuck(rests_on) => @beliefs[id].confirm(assumption, rests_on)
       :returns(way) => {
         @learn(id, way)
         has_dropped = true
@@ -75,14 +69,6 @@ fn Solver.review(edit self, id: FunctionId) {
   }
 
   if has_dropped { @agenda.add_callers_of(id) }
-}
-
-fn Solver.is_in_doubt(self, function: FunctionId, id: AssumptionId) -> Bool {
-  match @statuses[function][id] {
-    :unchecked => true
-    :rests_on(others) => others.any(other => @statuses[other.function][other.id] is :dropped)
-    :dropped => false
-  }
 }
 
 type Judgment = stuck(rests_on: List<Assumption>) | returns(Way)
@@ -120,7 +106,7 @@ fn Solver.learn(edit self, function: FunctionId, take way: Way) {
     if parameter.is_marked { way.add(slot) }
   }
 
-  for id in @beliefs[function].learn(way) { @statuses[function][id] = :dropped }
+  @beliefs[function].learn(way)
 }
 
 // Finds the facts that it takes to say whether each unmarked `let` needs its variable.

@@ -4,11 +4,9 @@
 // again until something that the answer rested on is dropped, and one way to return rules out many
 // groups at once.
 import bitset { BitSet }
-import ./beliefs { AssumptionId, Beliefs, Way, slots_where }
+import ./beliefs { Assumption, Beliefs, Way, slots_where }
 import ./needs { Group }
 import ./syntax { Expr, FunctionId, Slot }
-
-pub data Assumption { function: FunctionId, id: AssumptionId }
 
 // A call that nothing is believed of, with the arguments that are stuck.
 pub data Question { function: FunctionId, stuck: BitSet }
