@@ -15,14 +15,15 @@ data Standing { group: Group, rests_on: List<Assumption>? = none }
 // The parameters that a function uses on one path to a value. It isn't stuck if only others are.
 pub type Way = BitSet
 
-// Most of the solver's time can go into searching these, so each has a word beside it, with a bit
-// for each of the first 64 slots. That's enough to pass over most.
+// Most of the solver's time can go into searching these, so each has its `first_bits` beside it.
+// That's enough to pass over most.
 data IndexEntry { first_bits: u64, id: AssumptionId }
 data KnownWay { first_bits: u64, slots: Way }
 
 // No assumption that stands is ruled out by a way.
 pub type Beliefs {
-  max_groups: Size,
+  parameters: Size,
+  room: Size,                     // how many more groups of two or more may be assumed
   assumed: List<Standing?> = [],  // by AssumptionId, and none once it's dropped
   index: List<IndexEntry> = [],   // so that a search needn't step over those that were dropped
   ways: List<KnownWay> = [],
@@ -33,9 +34,16 @@ pub type Beliefs {
     standing is none or any entry in @index { entry.id == id }
   }
 
-pub fn Beliefs.new(max_groups: Size) -> Beliefs { Beliefs { max_groups } }
+// Starts with the best that could be true: that the function never returns, and that it needs each
+// parameter. So any group that's assumed later has two or more, and counts toward the limit.
+pub fn Beliefs.new(parameters: Size, max_larger_groups: Size) -> Beliefs {
+  var beliefs = Beliefs { parameters, room: max_larger_groups }
+  beliefs.add([])
+  for slot in 0..parameters { beliefs.add([slot]) }
+  beliefs
+}
 
-pub fn Beliefs.is_full(self) -> Bool { @assumed.size == @max_groups }
+pub fn Beliefs.is_full(self) -> Bool { @room == 0 }
 
 pub fn Beliefs.group(self, id: AssumptionId) -> read Group {
   standing = @assumed[id] else panic("an assumption isn't read once it's dropped")
@@ -52,8 +60,8 @@ pub fn is_in_doubt(all_beliefs: [Beliefs], assumption: Assumption) -> Bool {
 }
 
 // Returns an assumption that says that a call is stuck, given which of its arguments are.
-pub fn Beliefs.covering(self, count: Size, is_stuck: fn(Slot) -> Bool) -> AssumptionId? {
-  others = ~word_where(0, count, is_stuck)
+pub fn Beliefs.covering(self, is_stuck: fn(Slot) -> Bool) -> AssumptionId? {
+  others = ~@first_bits(is_stuck)
   found = @index.first_where(entry => {
     (entry.first_bits & others) == 0 and @group(entry.id).all(slot => is_stuck(slot))
   })
@@ -64,7 +72,7 @@ pub fn Beliefs.covering(self, count: Size, is_stuck: fn(Slot) -> Bool) -> Assump
 // Returns a way for a call to return, though these arguments are stuck. A later way rules out
 // something that the earlier ones don't, so it's likelier to be short.
 pub fn Beliefs.way_around(self, stuck: BitSet) -> read Way? {
-  bits = first_word(stuck)
+  bits = @first_bits(slot => stuck.has(slot))
   last = stuck.last() else -1  // In a wide function, testing one slot first saves reading them all.
   at = try @ways.find_last_where(way => {
     (way.first_bits & bits) == 0 and not way.slots.has(last) and not way.slots.has_any(stuck)
@@ -73,14 +81,16 @@ pub fn Beliefs.way_around(self, stuck: BitSet) -> read Way? {
   @ways[at].slots
 }
 
+// A group that has been dropped is ruled out for good, and never comes back. So the iteration ends.
 pub fn Beliefs.assume(edit self, take group: Group) {
   require not @is_full()
 
-  var first_bits = u64(0)
-  for slot in group {
-    if slot < 64 { first_bits |= u64(1) << slot }
-  }
+  @room -= 1
+  @add(group)
+}
 
+fn Beliefs.add(edit self, take group: Group) {
+  first_bits = @first_bits(slot => group.has(slot))
   @index.push(IndexEntry { first_bits, id: @assumed.size })
   @assumed.push(Standing { group })
 }
@@ -93,7 +103,7 @@ pub fn Beliefs.confirm(edit self, id: AssumptionId, take rests_on: List<Assumpti
 
 // Drops each assumption that the way rules out.
 pub fn Beliefs.learn(edit self, take slots: Way) {
-  way = KnownWay { first_bits: first_word(slots), slots }
+  way = KnownWay { first_bits: @first_bits(slot => slots.has(slot)), slots }
   for entry in @index {
     if (entry.first_bits & way.first_bits) == 0
         and @assumed[entry.id] is some(standing)
@@ -106,7 +116,10 @@ pub fn Beliefs.learn(edit self, take slots: Way) {
   @ways.push(way)
 }
 
-fn first_word(slots: BitSet) -> u64 { slots.key().first() else 0 }
+// Has a bit for each of the first 64 parameters.
+fn Beliefs.first_bits(self, is_member: fn(Slot) -> Bool) -> u64 {
+  word_where(0, @parameters, is_member)
+}
 
 pub fn slots_where(count: Size, is_member: fn(Slot) -> Bool) -> BitSet {
   BitSet.of_words(List.filled_by(count.ceil_div(64), at => word_where(64 * at, count, is_member)))

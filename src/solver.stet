@@ -6,7 +6,7 @@ import ./agenda { Agenda }
 import ./beliefs { Assumption, Beliefs, Way, is_in_doubt }
 import ./needs { Analysis, Facts, Group }
 import ./syntax { Expr, FunctionId, Program }
-import ./verdicts { Subject }
+import ./verdicts { Question, Subject }
 
 // A function with n parameters has 2^n groups, and a contrived program can ask about them all. Past
 // this many of two or more, the answer is "not known", which may cost a need.
@@ -24,13 +24,8 @@ pub fn analyze(program: Program, limit: Size = max_larger_groups) -> Analysis {
 
   var solver = Solver {
     program,
-    beliefs: program.functions.map(function => Beliefs(1 + function.parameters.size + limit)),
+    beliefs: program.functions.map(function => Beliefs(function.parameters.size, limit)),
     agenda: Agenda(program),
-  }
-
-  for id, function in program.functions {
-    solver.assume(id, [])
-    for slot in 0..function.parameters.size { solver.assume(id, [slot]) }
   }
 
   solver.settle()
@@ -39,12 +34,6 @@ pub fn analyze(program: Program, limit: Size = max_larger_groups) -> Analysis {
     solver.beliefs.map(beliefs => beliefs.standing_ids().map(id => copy beliefs.group(id)))
   Analysis.checked(program, facts, solver.has_reached_limit)
     else panic("the solver stops only at a fixed point")
-}
-
-// A group that has been dropped is ruled out for good, and never comes back. So the iteration ends.
-fn Solver.assume(edit self, function: FunctionId, take group: Group) {
-  @beliefs[function].assume(group)
-  @agenda.add(function)
 }
 
 fn Solver.settle(edit self) {
@@ -88,16 +77,17 @@ fn Solver.judge(
         if has_reached_limit { @has_reached_limit = true }
         return :returns(way)
       }
-      :open(questions) => for question in take questions {
-        beliefs = @beliefs[question.function]
-        count = @program.functions[question.function].parameters.size
-        if not beliefs.is_full()
-            and beliefs.covering(count, slot => question.stuck.has(slot)) is none {
-          @assume(question.function, question.stuck.list())
-        }
-      }
+      :open(questions) => for question in questions { @assume(question) }
     }
   }
+}
+
+// The answer to an earlier question of the same walk may have covered this one, or left no room.
+fn Solver.assume(edit self, question: Question) {
+  edit beliefs = @beliefs[question.function]
+  if beliefs.is_full() or beliefs.covering(slot => question.stuck.has(slot)) is not none { return }
+  beliefs.assume(question.stuck.list())
+  @agenda.add(question.function)
 }
 
 // Notes a way for the function's body to return. A call also uses each argument that's marked.

@@ -141,7 +141,7 @@ fn Walk.call(edit self, function: FunctionId, from: Size) -> Finding {
   all_beliefs = @beliefs
   beliefs = all_beliefs[function]
   count = @arguments.size - from
-  if beliefs.covering(count, slot => @arguments[from + slot].answer is :stuck) is some(id) {
+  if beliefs.covering(slot => @arguments[from + slot].answer is :stuck) is some(id) {
     if @subject is :let_body { return Finding { answer: :stuck } }
     var reason = @add(:assumption(Assumption { function, id }))
     for slot in beliefs.group(id) { reason = @both(reason, @arguments[from + slot].reason) }
@@ -154,7 +154,8 @@ fn Walk.call(edit self, function: FunctionId, from: Size) -> Finding {
     return Finding { answer: :returns, reason: @of_arguments(from, way) }
   }
 
-  if beliefs.covering(count, slot => stuck.has(slot)) is not none {
+  has_open_argument = @arguments[from..].any(argument => argument.answer is :open)
+  if has_open_argument and beliefs.covering(slot => stuck.has(slot)) is not none {
     return Finding { answer: :open, reason: @of_arguments(from, stuck) }
   }
 

@@ -1,0 +1,20 @@
+test "only the groups of two or more count toward the limit" {
+  var beliefs = Beliefs(3, 1)
+  expect beliefs.standing_ids().map(id => copy beliefs.group(id)) == [[], [0], [1], [2]]
+  expect not beliefs.is_full()
+  beliefs.assume([1, 2])
+  expect beliefs.is_full()
+}
+
+test "a way drops the groups that it doesn't use, and puts what rested on them in doubt" {
+  var all_beliefs: List<Beliefs> = [Beliefs(0, 0), Beliefs(70, 0)]
+  caller = Assumption { function: 0, id: 0 }
+  never_returns = Assumption { function: 1, id: 0 }
+  expect is_in_doubt(all_beliefs, caller)
+  all_beliefs[0].confirm(caller.id, [never_returns])
+  expect not is_in_doubt(all_beliefs, caller)
+
+  all_beliefs[1].learn(BitSet.of([2, 66]))
+  expect all_beliefs[1].standing_ids().map(id => copy all_beliefs[1].group(id)) == [[2], [66]]
+  expect is_in_doubt(all_beliefs, caller)
+}
