@@ -9,8 +9,11 @@ pub type AssumptionId = Size
 
 pub data Assumption { function: FunctionId, id: AssumptionId }
 
-// An assumption that stands. `rests_on` is none until the function's body has borne it out.
-data Standing { group: Group, rests_on: List<Assumption>? = none }
+data Assumed {
+  group: Group,
+  is_dropped: Bool = false,
+  rests_on: List<Assumption>? = none,  // none unless the function's body has borne it out
+}
 
 // The parameters that a function uses on one path to a value. It isn't stuck if only others are.
 pub type Way = BitSet
@@ -23,15 +26,17 @@ data KnownWay { first_bits: u64, slots: Way }
 // No assumption that stands is ruled out by a way.
 pub type Beliefs {
   parameters: Size,
-  room: Size,                     // how many more groups of two or more may be assumed
-  assumed: List<Standing?> = [],  // by AssumptionId, and none once it's dropped
-  index: List<IndexEntry> = [],   // so that a search needn't step over those that were dropped
+  room: Size,  // how many more groups of two or more may be assumed
+  assumed: List<Assumed> = [],
+  index: List<IndexEntry> = [],  // so that a search needn't step over those that were dropped
   ways: List<KnownWay> = [],
 }
-  // The index only follows `assumed`, which alone says what stands.
-  claim every entry in @index { entry.id < @assumed.size and @assumed[entry.id] is not none }
-  claim every id, standing in @assumed {
-    standing is none or any entry in @index { entry.id == id }
+  // The index only follows `is_dropped`, which alone says what stands.
+  claim every entry in @index {
+    entry.id < @assumed.size and not @assumed[entry.id].is_dropped
+  }
+  claim every id, assumed in @assumed {
+    assumed.is_dropped or any entry in @index { entry.id == id }
   }
 
 // Starts with the best that could be true: that the function never returns, and that it needs each
@@ -45,18 +50,15 @@ pub fn Beliefs.new(parameters: Size, max_larger_groups: Size) -> Beliefs {
 
 pub fn Beliefs.is_full(self) -> Bool { @room == 0 }
 
-pub fn Beliefs.group(self, id: AssumptionId) -> read Group {
-  standing = @assumed[id] else panic("an assumption isn't read once it's dropped")
-  standing.group
-}
+pub fn Beliefs.group(self, id: AssumptionId) -> read Group { @assumed[id].group }
 
 pub fn Beliefs.standing_ids(self) -> List<AssumptionId> { @index.map(entry => entry.id) }
 
 // Says whether an assumption stands, but was never borne out or rests on one that's been dropped.
 pub fn is_in_doubt(all_beliefs: [Beliefs], assumption: Assumption) -> Bool {
-  standing = all_beliefs[assumption.function].assumed[assumption.id] else return false
-  rests_on = standing.rests_on else return true
-  rests_on.any(other => all_beliefs[other.function].assumed[other.id] is none)
+  assumed = all_beliefs[assumption.function].assumed[assumption.id]
+  rests_on = assumed.rests_on else return not assumed.is_dropped
+  rests_on.any(other => all_beliefs[other.function].assumed[other.id].is_dropped)
 }
 
 // Returns an assumption that says that a call is stuck, given which of its arguments are.
@@ -92,27 +94,26 @@ pub fn Beliefs.assume(edit self, take group: Group) {
 fn Beliefs.add(edit self, take group: Group) {
   first_bits = @first_bits(slot => group.has(slot))
   @index.push(IndexEntry { first_bits, id: @assumed.size })
-  @assumed.push(Standing { group })
+  @assumed.push(Assumed { group })
 }
 
 // Notes that the function's body bears the assumption out, as long as those others stand.
 pub fn Beliefs.confirm(edit self, id: AssumptionId, take rests_on: List<Assumption>) {
-  edit standing = @assumed[id] else panic("only an assumption that stands is reviewed")
-  standing.rests_on = rests_on
+  @assumed[id].rests_on = rests_on
 }
 
 // Drops each assumption that the way rules out.
 pub fn Beliefs.learn(edit self, take slots: Way) {
   way = KnownWay { first_bits: @first_bits(slot => slots.has(slot)), slots }
   for entry in @index {
-    if (entry.first_bits & way.first_bits) == 0
-        and @assumed[entry.id] is some(standing)
-        and not standing.group.any(slot => way.slots.has(slot)) {
-      @assumed[entry.id] = none
-    }
+    if (entry.first_bits & way.first_bits) != 0 { continue }
+    edit assumed = @assumed[entry.id]
+    if assumed.group.any(slot => way.slots.has(slot)) { continue }
+    assumed.is_dropped = true
+    assumed.rests_on = none
   }
 
-  @index.retain(entry => @assumed[entry.id] is not none)
+  @index.retain(entry => not @assumed[entry.id].is_dropped)
   @ways.push(way)
 }
 

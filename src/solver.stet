@@ -3,10 +3,11 @@
 // found a way to return, and drops every assumption that this rules out. That may undo those of its
 // callers that rested on one, so they're looked at again, until nothing changes.
 import ./agenda { Agenda }
-import ./beliefs { Assumption, Beliefs, Way, is_in_doubt }
+import ./beliefs { Assumption, Beliefs, is_in_doubt, slots_where }
 import ./needs { Analysis, Facts, Group }
+import ./reasons { Grounds, Question }
 import ./syntax { Expr, FunctionId, Program }
-import ./verdicts { Question, Subject }
+import ./verdicts { Subject, Verdict }
 
 // A function with n parameters has 2^n groups, and a contrived program can ask about them all. Past
 // this many of two or more, the answer is "not known", which may cost a need.
@@ -48,19 +49,17 @@ fn Solver.review(edit self, id: FunctionId) {
     if not is_in_doubt(@beliefs, Assumption { function: id, id: assumption }) { continue }
     group = copy @beliefs[id].group(assumption)
     if needs.has_mark(function, group) { continue }
-    match @judge(:function_body, function.body, group, function.parameters.size) {
-      :stuck(rests_on) => @beliefs[id].confirm(assumption, rests_on)
-      :returns(way) => {
-        @learn(id, way)
-        has_dropped = true
-      }
+    (verdict, grounds) = @judge(:function_body, function.body, group, function.parameters.size)
+    if verdict is :stuck {
+      @beliefs[id].confirm(assumption, grounds.rests_on)
+    } else {
+      @learn(id, grounds.is_used)
+      has_dropped = true
     }
   }
 
   if has_dropped { @agenda.add_callers_of(id) }
 }
-
-type Judgment = stuck(rests_on: List<Assumption>) | returns(Way)
 
 // Assumes the best about each new question that the expression raises, for `settle` to review.
 fn Solver.judge(
@@ -69,20 +68,18 @@ fn Solver.judge(
   expr: Expr,
   group: Group,
   scope_size: Size,
-) -> Judgment {
+) -> (Verdict, Grounds) {
+  claim result.0 is not :open
+
   loop {
-    match take verdicts.of(@beliefs, subject, expr, group, scope_size) {
-      :stuck(rests_on) => return :stuck(rests_on)
-      :returns(way, has_reached_limit) => {
-        if has_reached_limit { @has_reached_limit = true }
-        return :returns(way)
-      }
-      :open(questions) => for question in questions { @assume(question) }
-    }
+    (verdict, grounds) = verdicts.of(@beliefs, subject, expr, group, scope_size)
+    if verdict is :returns and grounds.has_reached_limit { @has_reached_limit = true }
+    if verdict is not :open { return (verdict, grounds) }
+    for question in grounds.questions { @assume(question) }
   }
 }
 
-// The answer to an earlier question of the same walk may have covered this one, or left no room.
+// An earlier question of the same walk may have covered this one, or left no room for it.
 fn Solver.assume(edit self, question: Question) {
   edit beliefs = @beliefs[question.function]
   if beliefs.is_full() or beliefs.covering(slot => question.stuck.has(slot)) is not none { return }
@@ -91,11 +88,9 @@ fn Solver.assume(edit self, question: Question) {
 }
 
 // Notes a way for the function's body to return. A call also uses each argument that's marked.
-fn Solver.learn(edit self, function: FunctionId, take way: Way) {
-  for slot, parameter in @program.functions[function].parameters {
-    if parameter.is_marked { way.add(slot) }
-  }
-
+fn Solver.learn(edit self, function: FunctionId, is_used: [Bool]) {
+  parameters = @program.functions[function].parameters
+  way = slots_where(parameters.size, slot => is_used[slot] or parameters[slot].is_marked)
   @beliefs[function].learn(way)
 }
 
