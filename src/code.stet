@@ -44,7 +44,7 @@ type Frame {
 
 // In tail position the code leaves the frame, so a loop that's written as recursion uses no stack,
 // and nor does a chain of delays that each end by forcing the next.
-type Position = tail | inner
+pub type Position = tail | inner
 
 pub fn compile(program: Program) -> Code {
   var code = Code {}

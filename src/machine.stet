@@ -1,6 +1,6 @@
 // Runs an eager program. Its stack is a list, so a chain of a million delays can be forced.
 import ./arithmetic
-import ./code { Code, Instruction }
+import ./code { Code, Instruction, Position }
 import ./heap { Address, Heap, Tally, Value, Work }
 import ./printer
 import ./syntax { DelayId, FunctionId, Operator, Program, Shape }
@@ -194,14 +194,13 @@ inline fn Machine.step(edit self, instruction: Instruction) {
     }
     :tail_call(function, arguments) => {
       @count_call()
-      @tail_calls.note(@callers.size - 1, @code.activities[@position - 1])
-      @stack.remove_range(@base, @stack.size - arguments)
+      @reuse_frame(arguments)
       @position = @code.entries[function]
     }
     :leave => @leave()
     :delay(id) => @delay(id)
-    :force => @force(@pop())
-    :tail_force => @tail_force(@pop())
+    :force => @force(@pop(), :inner)
+    :tail_force => @force(@pop(), :tail)
     :error(message) => fail RunError { message: @code.messages[message] }
   }
 }
@@ -316,6 +315,13 @@ fn Machine.push_frame(edit self, size: Size, delay: Address?) {
   @base = @stack.size - size
 }
 
+// Hands the running frame over to a tail call or the next delay of a chain, with only the top
+// `size` values in it.
+inline fn Machine.reuse_frame(edit self, size: Size) {
+  @tail_calls.note(@callers.size - 1, @code.activities[@position - 1])
+  @stack.remove_range(@base, @stack.size - size)
+}
+
 inline fn Machine.leave(edit self) {
   // When a delay's code ends, the delay remembers the value that its forcer gets.
   claim if (old @callers).last() is some(caller) and caller.delay is some(address) {
@@ -342,37 +348,13 @@ fn Machine.delay(edit self, id: DelayId) {
 
 // Pushes what a delay holds, or else starts the frame that will. Any other value is its own result,
 // which is why a constant can be passed where a delay might be.
-inline fn Machine.force(edit self, value: Value) {
+//
+// In tail position the frame will leave with this value. So if that's a delay's frame, the next
+// delay of the chain takes it over, as a tail call does.
+inline fn Machine.force(edit self, value: Value, position: Position) {
   proved require @heap.holds(value)
-
-  // A delay that has been computed gives its value, and nothing is run.
-  claim if value is :delay(address) and (old @heap).remembered(address) is some(computed) {
-    @stack == old @stack + [computed] and @position == old @position and @callers == old @callers
-  }
-
-  // One that's waiting starts its own code and variables, in a frame that will have it remember.
-  claim if value is :delay(address) and (old @heap).waiting_work(address) is some(work) {
-    @callers == old @callers + [Caller { position: old @position, base: old @base, delay: address }]
-      and @stack == old @stack + work.captured
-      and @base == (old @stack).size
-      and @position == @code.delays[work.id].entry
-  }
-
-  :delay(address) = value else return @stack.push(value)
-  match @heap.force(address) {
-    :computed(computed) => @stack.push(computed)
-    :postponed(work) => {
-      @stack.extend(work.captured)
-      @push_frame(work.captured.size, address)
-      @position = @code.delays[work.id].entry
-    }
-  }
-}
-
-// Forces a value that the frame will leave with. If that's a delay's frame, the next delay takes it
-// over, as a tail call does.
-inline fn Machine.tail_force(edit self, value: Value) {
-  proved require @heap.holds(value)
+  spec is_chained =
+    position is :tail and (old @callers).last() is some(top) and top.delay is not none
 
   // A delay that has been computed gives its value, and nothing is run.
   claim if value is :delay(address) and (old @heap).remembered(address) is some(computed) {
@@ -380,27 +362,29 @@ inline fn Machine.tail_force(edit self, value: Value) {
   }
 
   // One that's waiting starts its own code and variables, and will have the value that the
-  // innermost frame's delay remembers.
+  // innermost frame's delay remembers. Outside a chain, that's a new frame of its own.
   claim if value is :delay(address) and (old @heap).waiting_work(address) is some(work) {
     @callers.last() is some(caller)
       and caller.delay == @heap.holder(address)
       and @stack[@base..] == work.captured
       and @position == @code.delays[work.id].entry
+      and if not is_chained {
+        @callers
+            == old @callers + [Caller { position: old @position, base: old @base, delay: address }]
+          and @stack == old @stack + work.captured
+          and @base == (old @stack).size
+      }
   }
 
   // A chain adds no frame, and keeps nothing of the one that it takes over.
-  claim if (old @callers).last() is some(caller) and caller.delay is not none {
-    @callers == old @callers and @base == old @base
-  }
+  claim if is_chained { @callers == old @callers and @base == old @base }
 
   :delay(address) = value else return @stack.push(value)
-  frame = @callers.size - 1
-  first = @callers[frame].delay else return @force(value)
-  match @heap.force(address, chain: first) {
+  chain = if position is :tail { @callers[@callers.size - 1].delay } else { none }
+  match @heap.force(address, chain) {
     :computed(computed) => @stack.push(computed)
     :postponed(work) => {
-      @tail_calls.note(frame, @code.activities[@position - 1])
-      @stack.remove_range(@base, @stack.size)
+      if chain is none { @push_frame(0, address) } else { @reuse_frame(0) }
       @stack.extend(work.captured)
       @position = @code.delays[work.id].entry
     }
@@ -446,7 +430,7 @@ fn Machine.forced(edit self, value: Value) -> Value {
   proved require @heap.holds(value)
   claim if succeeds { @heap.holds(result) }
 
-  @force(value)
+  @force(value, :inner)
   @execute()
 }
 
