@@ -5,7 +5,7 @@
 // forcing the next, only the first is held for its value, and the others lead to that one. An
 // argument for a parameter that's never used holds only what it takes to compute it.
 import ./heap { Tally }
-import ./machine { Counts, Run }
+import ./machine { Counts, Returned }
 import ./model { NoValue, is_step, max_calls, operate }
 import ./plain_trail
 import ./syntax { Constant, DelayId, Expr, FunctionId, Program, Shape, Slot }
@@ -33,12 +33,13 @@ type Model {
 }
 
 // How a run ends.
-pub type Ending = returned(Run) | failed(NoValue, Trail)
+pub type Ending = returned(Returned) | failed(NoValue, Trail)
 
 // Runs the program's first function on the machine, and expects it to end as it does here.
 pub fn checked_ending(program: Program, input: Int) -> Ending {
-  options = machine.Options { max_calls, collects_always: true }
-  ending = Ending.returned(machine.run(program, 0, [input], options)) catch error {
+  ending = Ending.returned(
+    machine.returned(program, [input], max_calls, is_audited: true)
+  ) catch error {
     :failed(reason_in(error.message), error.trail)
   }
 
@@ -70,7 +71,7 @@ fn run(program: Program, input: Int) -> Ending {
     return :failed(reason, plain_trail.of(model.under_way))
   }
 
-  :returned(Run { value, counts: model.counts(), cells_kept: model.cells_kept })
+  :returned(Returned { value, counts: model.counts(), cells_kept: model.cells_kept })
 }
 
 fn Model.counts(self) -> Counts {

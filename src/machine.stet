@@ -1,23 +1,13 @@
 // Runs an eager program. Its stack is a list, so a chain of a million delays can be forced.
 import ./arithmetic
-import ./code { Code, Instruction, Position }
+import ./code { Code, Position }
 import ./heap { Address, Heap, Tally, Value, Work }
 import ./printer
 import ./syntax { DelayId, FunctionId, Operator, Program, Shape }
 import ./trail { TailCalls, Trail }
 
-pub data Options {
-  max_calls: Int? = none,
-  collects_always: Bool = false,  // for tests: collect garbage before every allocation
-}
-
-pub data Run {
-  value: Text,
-  counts: Counts,
-  cells_kept: List<Int>,  // with `collects_always`, how many cells each collection left in use
-}
-
-pub data Attempt { error: RunError?, counts: Counts, cells_kept: List<Int> }
+// A run has its counts even if it failed.
+pub data Run { error: RunError?, counts: Counts }
 
 pub data Counts {
   calls: Size,
@@ -42,7 +32,7 @@ type Piece = text(Text) | value(Value) | rest_of_list(Value)
 
 type Machine {
   code: Code,
-  options: Options,
+  max_calls: Int?,
   heap: Heap,
   stack: List<Value> = [],
   callers: List<Caller> = [],
@@ -51,8 +41,11 @@ type Machine {
   base: Size = 0,      // where the running frame starts in the stack
   calls: Size = 0,
   steps: Size = 0,
-  cells_kept: List<Int> = [],
   unprinted: List<Piece> = [],
+
+  // Only tests set this. Garbage is then collected before every allocation, and this lists how many
+  // cells were left in use each time.
+  audit: List<Int>? = none,
 }
   // Nothing that the machine may go on to use has been freed.
   claim every value in @stack { @heap.holds(value) }
@@ -73,22 +66,14 @@ type Machine {
   // No call or delay is waiting on a frame that has left.
   claim @tail_calls.is_within(@callers.size)
 
-// Calls a function, and forces every part of its value to print it.
-pub fn run(program: Program, function: FunctionId, inputs: [Int], options: Options) -> Run {
-  var value = ""
-  ended = attempt(program, function, inputs, options, text => value.add(text))
-  if ended.error is some(error) { fail error }
-  Run { value, counts: ended.counts, cells_kept: ended.cells_kept }
-}
-
-// Does the same, but passes on the value's text in pieces, and has counts even if the run fails.
-pub fn attempt(
+// Calls a function, and forces every part of its value to print it. The text is written in pieces.
+pub fn run(
   program: Program,
   function: FunctionId,
   inputs: [Int],
-  options: Options,
+  max_calls: Int?,
   write: fn(Str),
-) -> Attempt {
+) -> Run {
   require inputs.size == program.functions[function].parameters.size
 
   // The tallies add up to the counts.
@@ -103,25 +88,36 @@ pub fn attempt(
     }
   }
 
-  var machine = Machine(program, options)
+  var machine = Machine(program, function, inputs, max_calls)
+  machine.finish(program, write)
+}
+
+// Returns a machine that's about to run the function's first instruction.
+fn Machine.new(
+  program: Program,
+  function: FunctionId,
+  inputs: [Int],
+  max_calls: Int? = none,
+) -> Machine {
+  compiled = code.compile(program)
+  heap = Heap(compiled.delays.size)
+  var machine = Machine { code: compiled, max_calls, heap }
   for input in inputs { machine.stack.push(:constant(:number(input))) }
   machine.push_frame(inputs.size, none)
   machine.position = machine.code.entries[function]
-  error: RunError? = {
-    result = machine.execute()
-    machine.print(result, write)
-    none
-  } catch e {
-    machine.located(e, program)
-  }
-
-  Attempt { error, counts: machine.counts(), cells_kept: machine.cells_kept }
+  machine
 }
 
-fn Machine.new(program: Program, options: Options) -> Machine {
-  compiled = code.compile(program)
-  heap = Heap(compiled.delays.size)
-  Machine { code: compiled, options, heap }
+fn Machine.finish(edit self, program: Program, write: fn(Str)) -> Run {
+  error: RunError? = {
+    result = @execute()
+    @print(result, write)
+    none
+  } catch e {
+    @located(e, program)
+  }
+
+  Run { error, counts: @counts() }
 }
 
 // Names the function whose code failed and what led there, unless it was printing that failed.
@@ -147,15 +143,11 @@ fn Machine.counts(self) -> Counts {
 fn Machine.execute(edit self) -> Value {
   claim if succeeds { @heap.holds(result) }
 
-  while not @callers.is_empty() {
-    @position += 1
-    @step(@code.instructions[@position - 1])
-  }
-
+  while not @callers.is_empty() { @step() }
   @pop()
 }
 
-inline fn Machine.step(edit self, instruction: Instruction) {
+inline fn Machine.step(edit self) {
   // A delay's frame stays until the delay has remembered the value that its code ended with.
   claim every at, caller in old @callers {
     if caller.delay is some(address) {
@@ -164,7 +156,8 @@ inline fn Machine.step(edit self, instruction: Instruction) {
     }
   }
 
-  match instruction {
+  @position += 1
+  match @code.instructions[@position - 1] {
     :push(constant) => @stack.push(:constant(constant))
     :load(offset) => @load(offset)
     :operate(operator) => @operate(operator)
@@ -255,7 +248,7 @@ fn Machine.make_room(edit self) {
     @heap.waits_in_proportion(@size()) and @heap.grows_in_proportion(old @heap, @size())
   }
 
-  if not @heap.is_collection_due() and not @options.collects_always { return }
+  if not @heap.is_collection_due() and @audit is none { return }
 
   @forget_dead_variables()
   var roots = copy @stack
@@ -276,7 +269,7 @@ fn Machine.make_room(edit self) {
   }
 
   @heap.collect(roots, @stack.size + @callers.size + @unprinted.size)
-  if @options.collects_always { @cells_kept.push(@heap.in_use()) }
+  if edit @audit is some(cells_kept) { cells_kept.push(@heap.in_use()) }
 }
 
 // Only a collection can tell that a variable was forgotten, so it's put off until there is one.
@@ -298,7 +291,7 @@ fn Machine.push_parts(edit self, address: Address) {
 }
 
 fn Machine.count_call(edit self) {
-  if @options.max_calls is some(limit) and @calls >= limit {
+  if @max_calls is some(limit) and @calls >= limit {
     fail RunError { message: "stopped after {limit.with_noun("call", "calls")}" }
   }
 

@@ -4,7 +4,24 @@ import ./parser
 import ./samples
 import ./trail { Line }
 
-fn ran(source: Str) -> Run { run(parser.parse(source, :eager), 0, [], Options {}) }
+// What a test sees of a run that has a value. `cells_kept` is empty unless it was audited.
+pub data Returned { value: Text, counts: Counts, cells_kept: List<Int> }
+
+// Runs the program's first function.
+pub fn returned(
+  program: Program,
+  inputs: [Int],
+  max_calls: Int? = none,
+  is_audited: Bool = false,
+) -> Returned {
+  var machine = Machine(program, 0, inputs, max_calls), value = ""
+  if is_audited { machine.audit = [] }
+  ended = machine.finish(program, text => value.add(text))
+  if ended.error is some(error) { fail error }
+  Returned { value, counts: ended.counts, cells_kept: machine.audit else [] }
+}
+
+fn ran(source: Str) -> Returned { returned(parser.parse(source, :eager), []) }
 
 // Returns the value of an eager expression, or its error.
 fn outcome(body: Str) -> Text {
@@ -79,9 +96,7 @@ test "a long chain of delays can be forced" {
 
 test "a long loop uses the same cells again" {
   source = "fun f(n) = let pair = (n, delay(n)) in if n == 0 then pair else f(n - 1)"
-  var machine = Machine(parser.parse(source, :eager), Options {})
-  machine.stack.push(:constant(:number(100_000)))
-  machine.push_frame(1, none)
+  var machine = Machine(parser.parse(source, :eager), 0, [100_000])
   expect machine.execute() is :joined(:pair, address) and address < 20_000
 }
 
@@ -91,8 +106,7 @@ test "a long list that has a name is collected as it's walked" {
     fun upto(a, b) = if a > b then [] else a :: delay(upto(a + 1, b))
     fun last(xs, seen) = case xs of [] -> seen | x :: rest -> last(force(rest), x)
     """
-  var machine = Machine(parser.parse(source, :eager), Options {})
-  machine.push_frame(0, none)
+  var machine = Machine(parser.parse(source, :eager), 0, [])
   expect machine.execute() == :constant(:number(100_001)) and machine.heap.in_use() < 20_000
 }
 
@@ -110,18 +124,18 @@ fn collections_for_garbage(take machine: Machine) -> Int {
 }
 
 test "collections are rare while each has a long way to search for its roots" {
-  idle = Machine(parser.parse("fun f() = f() + 1", :eager), Options {})
-  printing = Machine { ..idle, unprinted: List.filled(100_000, :text(")")) }
+  started = Machine(parser.parse("fun f() = f() + 1", :eager), 0, [])
+  printing = Machine { ..started, callers: [], unprinted: List.filled(100_000, :text(")")) }
   expect collections_for_garbage(printing) == 1
 
   callers = List.filled(100_000, Caller { position: 1, base: 0, delay: none })
-  expect collections_for_garbage(Machine { ..idle, position: 1, callers }) == 1
+  expect collections_for_garbage(Machine { ..started, position: 1, callers }) == 1
 }
 
 test "a run stops at its limit on calls" {
   program = parser.parse("fun f(n) = if n == 0 then 0 else f(n - 1)", :eager)
-  expect run(program, 0, [3], Options { max_calls: 3 }).value == "0"
-  expect run(program, 0, [4], Options { max_calls: 3 }) fails RunError {
+  expect returned(program, [3], max_calls: 3).value == "0"
+  expect returned(program, [4], max_calls: 3) fails RunError {
     message: "in `f`: stopped after 3 calls",
     trail: Trail { lines: [Line { activity: :call(0), count: 3 }], more: 0 },
   }
@@ -214,17 +228,16 @@ fn linked_loop(seed: u64, last: Str) -> Program {
 
 // The most cells, values on the stack and frames that a run holds at once.
 fn most_held(program: Program, input: Int) -> (Int, Int, Int) {
-  var machine = Machine(program, Options { collects_always: true }), values = 0, frames = 0
-  machine.stack.push(:constant(:number(input)))
-  machine.push_frame(1, none)
+  var machine = Machine(program, 0, [input]), values = 0, frames = 0
+  machine.audit = []
   while not machine.callers.is_empty() {
     values = max(values, machine.stack.size)
     frames = max(frames, machine.callers.size)
-    machine.position += 1
-    machine.step(machine.code.instructions[machine.position - 1])
+    machine.step()
   }
 
-  (machine.cells_kept.max() else 0, values, frames)
+  cells_kept = machine.audit else panic("it was set")
+  (cells_kept.max() else 0, values, frames)
 }
 
 test "a loop that never has anything left to do holds no more when it's long" (seed: u64) {

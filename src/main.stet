@@ -3,7 +3,7 @@ import cli
 import io
 import scan
 import system
-import ./machine
+import ./machine { Counts }
 import ./needs { Analysis }
 import ./parser { Parsed }
 import ./printer
@@ -73,7 +73,8 @@ fn perform(command: Command) {
     :run(file, numbers, limits) => {
       program = load(file, :eager).parsed.program
       entry = find_main(program, numbers) else fail no_main()
-      print("{run(program, entry, numbers, limits).value}\n")
+      (value, _) = run(program, entry, numbers, limits)
+      print("{value}\n")
     }
   }
 }
@@ -88,7 +89,7 @@ fn print_report(program: Program, numbers: [Int], limits: Limits) {
   claim before report.delays_table(eager, runs) {
     printer.program_text(eager.analyzed) called
       and if runs is some(counts) {
-        last run(eager.analyzed, _, _, _) returned ran and ran.counts == counts.analyzed
+        last run(eager.analyzed, _, _, _) returned (_, ran) and ran == counts.analyzed
       }
   }
 
@@ -102,32 +103,32 @@ fn print_report(program: Program, numbers: [Int], limits: Limits) {
   some(function) = entry else return print(report.delays_table(eager, none))
 
   // The plain translation goes first, since its error is the one that the lazy program has.
-  plain = run(eager.plain, function, numbers, limits) catch failure {
+  (value, plain) = run(eager.plain, function, numbers, limits) catch failure {
     print(report.delays_table(eager, none))
     fail failure
   }
 
   // This one makes no more calls, so it's within the same limit.
-  analyzed = run(eager.analyzed, function, numbers, limits) catch _ {
+  (analyzed_value, analyzed) = run(eager.analyzed, function, numbers, limits) catch _ {
     panic("the analysis lost the program's value")
   }
 
-  if analyzed.value != plain.value { panic("the analysis changed the program's value") }
-  print(report.section("Value", analyzed.value))
-  print(report.delays_table(eager, Both { plain: plain.counts, analyzed: analyzed.counts }))
+  if analyzed_value != value { panic("the analysis changed the program's value") }
+  print(report.section("Value", value))
+  print(report.delays_table(eager, Both { plain, analyzed }))
 }
 
 fn print_delays(source: Source, numbers: [Int], options: CompileOptions, limits: Limits) {
   // The rows and their counts are both those of what `compile` gives.
   claim before sites.find(eager, _) { compile(_, options) returned eager }
-  claim before machine.attempt(eager, _, inputs, _, _) {
+  claim before machine.run(eager, _, inputs, _, _) {
     compile(_, options) returned eager and inputs == numbers
   }
 
   Parsed { program, place_offsets } = source.parsed
   entry = find_main(program, numbers) else fail no_main()
   eager = compile(program, options)
-  ended = machine.attempt(eager, entry, numbers, limits.options(), _ => {})
+  ended = machine.run(eager, entry, numbers, limits.max_calls, _ => {})
   print(
     report.sites_table(source.text, eager, sites.find(eager, place_offsets), ended.counts.tallies)
   )
@@ -171,16 +172,17 @@ fn no_main() -> Failure {
   Failure { problem: :program, message: "there's no function `main`" }
 }
 
-fn run(program: Program, entry: FunctionId, numbers: [Int], limits: Limits) -> machine.Run {
-  machine.run(program, entry, numbers, limits.options()) catch e { fail run_failure(program, e) }
+fn run(program: Program, entry: FunctionId, numbers: [Int], limits: Limits) -> (Text, Counts) {
+  var value = ""
+  ended = machine.run(program, entry, numbers, limits.max_calls, text => value.add(text))
+  if ended.error is some(error) { fail run_failure(program, error) }
+  (value, ended.counts)
 }
 
 fn run_failure(program: Program, error: machine.RunError) -> Failure {
   details = report.trail_lines(program, error.trail)
   Failure { problem: :program, message: error.message, details }
 }
-
-fn Limits.options(self) -> machine.Options { machine.Options { max_calls: @max_calls } }
 
 fn print(text: Str) {
   io.with_stdout(add => add(text)) catch e {

@@ -48,7 +48,7 @@ fn printed_value(example: Example, input: Input) -> Text {
     and text_of(answer) == result.bytes
 
   eager_program = translation.translate(solver.analyze(example.program()))
-  machine.run(eager_program, 0, [input], machine.Options {}).value
+  machine.returned(eager_program, [input]).value
 }
 
 test "the examples mean what the machine prints" {
