@@ -1,6 +1,7 @@
 // Runs an eager program. Its stack is a list, so a chain of a million delays can be forced.
 import ./arithmetic
 import ./code { Code, Position }
+import ./faults { Fault }
 import ./heap { Address, Heap, Tally, Value, Work }
 import ./printer
 import ./syntax { DelayId, FunctionId, Operator, Program, Shape }
@@ -113,19 +114,19 @@ fn Machine.finish(edit self, program: Program, write: fn(Str)) -> Run {
     result = @execute()
     @print(result, write)
     none
-  } catch e {
-    @located(e, program)
+  } catch fault {
+    @located(fault, program)
   }
 
   Run { error, counts: @counts() }
 }
 
 // Names the function whose code failed and what led there, unless it was printing that failed.
-fn Machine.located(self, error: RunError, program: Program) -> RunError {
-  if @callers.is_empty() { return error }
+fn Machine.located(self, fault: Fault, program: Program) -> RunError {
+  if @callers.is_empty() { return RunError { message: fault.message() } }
   name = program.functions[@code.activities[@position - 1].function()].name
   outer = @callers[1..].map(caller => @code.activities[caller.position - 1])
-  RunError { message: "in `{name}`: {error.message}", trail: @tail_calls.trail(outer) }
+  RunError { message: fault.message_in(name), trail: @tail_calls.trail(outer) }
 }
 
 fn Machine.counts(self) -> Counts {
@@ -164,12 +165,12 @@ inline fn Machine.step(edit self) {
     :jump(to) => @position = to
     :jump_unless(to) => match @inspect() {
       :constant(:truth(truth)) => if not truth { @position = to }
-      other => fail mismatch("true or false", other)
+      other => fail Fault.mismatch(:truth, other)
     }
     :join(shape) => @join(shape)
     :split_pair => match @inspect() {
       :joined(:pair, address) => @push_parts(address)
-      other => fail mismatch("a pair", other)
+      other => fail Fault.mismatch(:pair, other)
     }
     :split_list(if_cell) => match @inspect() {
       :constant(:empty) => {}
@@ -177,7 +178,7 @@ inline fn Machine.step(edit self) {
         @push_parts(address)
         @position = if_cell
       }
-      other => fail mismatch("a list", other)
+      other => fail Fault.mismatch(:list, other)
     }
     :unbind(count) => @stack.remove_range(@stack.size - 1 - count, @stack.size - 1)
     :call(function, arguments) => {
@@ -194,7 +195,7 @@ inline fn Machine.step(edit self) {
     :delay(id) => @delay(id)
     :force => @force(@pop(), :inner)
     :tail_force => @force(@pop(), :tail)
-    :error(message) => fail RunError { message: @code.messages[message] }
+    :error(message) => fail Fault.error(@code.messages[message])
   }
 }
 
@@ -218,9 +219,9 @@ fn Machine.inspect(edit self) -> Value {
 fn Machine.operate(edit self, operator: Operator) {
   right = @inspect()
   left = @pop()
-  :constant(:number(a)) = left else fail mismatch("a number for `{operator.symbol}`", left)
-  :constant(:number(b)) = right else fail mismatch("a number for `{operator.symbol}`", right)
-  answer = arithmetic.apply(operator, a, b) catch e { fail RunError { message: e.message } }
+  :constant(:number(a)) = left else fail Fault.mismatch(:number(operator), left)
+  :constant(:number(b)) = right else fail Fault.mismatch(:number(operator), right)
+  answer = arithmetic.apply(operator, a, b) catch e { fail Fault.arithmetic(e) }
   @stack.push(:constant(answer))
 }
 
@@ -291,10 +292,7 @@ fn Machine.push_parts(edit self, address: Address) {
 }
 
 fn Machine.count_call(edit self) {
-  if @max_calls is some(limit) and @calls >= limit {
-    fail RunError { message: "stopped after {limit.with_noun("call", "calls")}" }
-  }
-
+  if @max_calls is some(limit) and @calls >= limit { fail Fault.too_many_calls(limit) }
   @calls += 1
 }
 
@@ -399,13 +397,13 @@ fn Machine.print(edit self, result: Value, write: fn(Str)) {
           @unprinted.extend([:text(")"), :value(second), :text(", "), :value(first)])
         }
         :joined(:cell, address) => @print_cell("[", address, write)
-        :delay(_) => fail RunError { message: "a delay in the result holds another delay" }
+        :delay(_) => fail Fault.delay_in_delay
         :forgotten => panic("a forgotten variable is never loaded")
       }
       :rest_of_list(rest) => match @forced(rest) {
         :constant(:empty) => write("]")
         :joined(:cell, address) => @print_cell(", ", address, write)
-        other => fail mismatch("a list after `::` in the result", other)
+        other => fail Fault.mismatch(:rest_of_list, other)
       }
     }
   }
@@ -425,18 +423,4 @@ fn Machine.forced(edit self, value: Value) -> Value {
 
   @force(value, :inner)
   @execute()
-}
-
-fn mismatch(expected: Str, found: Value) -> RunError {
-  RunError { message: "expected {expected}, but found {description(found)}" }
-}
-
-fn description(value: Value) -> Text {
-  match value {
-    :constant(constant) => printer.constant_text(constant)
-    :joined(:pair, _) => "a pair"
-    :joined(:cell, _) => "a list"
-    :delay(_) => "a delay that wasn't forced"
-    :forgotten => panic("a forgotten variable is never loaded")
-  }
 }
