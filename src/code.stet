@@ -22,6 +22,7 @@ pub type Instruction =
   | force
   | tail_force  // comes just before `leave`
   | error(message: Size)
+  | reserved  // holds the place of a jump until its target is known, so it's never run
 
 // A delay's own code follows the instruction that makes it, from `entry` as far as `end`.
 pub data Delay { captured: Size, entry: Size, end: Size }
@@ -62,54 +63,45 @@ pub fn compile(program: Program) -> Code {
   code
 }
 
-// Adds code that pushes the expression's value. Its parts are added in the order that they're
-// written, which gives each delay its id.
+// Adds code that pushes the expression's value, and in tail position leaves with it. Its parts are
+// added in the order that they're written, which gives each delay its id.
 fn Code.add(edit self, expr: Expr, edit frame: Frame, position: Position) {
   height = frame.height
-  var is_on_top = true  // Otherwise each path has ended with a call or an expression in `position`.
   match expr {
-    :constant(constant) => @emit(:push(constant), frame)
-    :variable(slot) => @add_load(slot, frame)
+    :constant(constant) => @emit_last(:push(constant), frame, position)
+    :variable(slot) => {
+      @add_load(slot, frame)
+      @leave_if_tail(frame, position)
+    }
     :operation(operator, left, right) => {
       @add(left, edit frame, :inner)
       @add(right, edit frame, :inner)
-      @emit(:operate(operator), frame)
+      @emit_last(:operate(operator), frame, position)
     }
     :branch(condition, if_true, if_false) => {
-      test = @add_subject(condition, edit frame)
+      @add_subject(condition, edit frame)
+      test = @reserve(frame)
       @add(if_true, edit frame, position)
       frame.height = height
       @instructions[test] = :jump_unless(@add_alternative(test, 0, if_false, edit frame, position))
-      is_on_top = false
     }
-    // `let x = e in x` has nothing left to do after `e`. A marked pattern often ends that way.
-    :bind(_, value, :variable(slot)) if position is :tail and slot == frame.variables.size => {
-      @add(value, edit frame, :tail)
-      is_on_top = false
-    }
-    :bind(_, value, body) => {
-      @add(value, edit frame, :inner)
-      frame.height = height
-      @add_with(1, body, edit frame, position)
-      is_on_top = false
-    }
+    :bind(_, value, body) => @add_let(value, body, edit frame, position)
     :join(shape, first, second) => {
       @add(first, edit frame, :inner)
       @add(second, edit frame, :inner)
-      @emit(:join(shape), frame)
+      @emit_last(:join(shape), frame, position)
     }
     :split_pair(pair, _, body) => {
-      test = @add_subject(pair, edit frame)
-      @instructions[test] = :split_pair
+      @add_subject(pair, edit frame)
+      @emit(:split_pair, frame)
       @add_with(2, body, edit frame, position)
-      is_on_top = false
     }
     :split_list(list, if_empty, _, if_cell) => {
-      test = @add_subject(list, edit frame)
+      @add_subject(list, edit frame)
+      test = @reserve(frame)
       @add(if_empty, edit frame, position)
       frame.height = height
       @instructions[test] = :split_list(@add_alternative(test, 2, if_cell, edit frame, position))
-      is_on_top = false
     }
     :call(function, arguments) => {
       for argument in arguments { @add(argument, edit frame, :inner) }
@@ -118,28 +110,40 @@ fn Code.add(edit self, expr: Expr, edit frame: Frame, position: Position) {
         if position is :tail { :tail_call(function, count) } else { :call(function, count) },
         frame,
       )
-      is_on_top = false
     }
     :error(message) => {
-      @emit(:error(@messages.size), frame)
+      @emit_last(:error(@messages.size), frame, position)
       @messages.push(message)
     }
-    :delay(body) => @add_delay(body, frame)
+    :delay(body) => {
+      @add_delay(body, frame)
+      @leave_if_tail(frame, position)
+    }
     :force(inner) => {
       @add(inner, edit frame, :inner)
-      @emit(if position is :tail { :tail_force } else { :force }, frame)
+      @emit_last(if position is :tail { :tail_force } else { :force }, frame, position)
     }
   }
 
-  if is_on_top and position is :tail { @emit(:leave, frame) }
   frame.height = height + 1
 }
 
-// Adds an expression, and leaves room for the instruction that pops and inspects its value.
-fn Code.add_subject(edit self, subject: Expr, edit frame: Frame) -> Size {
+// `let x = e in x` is just `e`, so a call or a `force` there can be in tail position. That's what
+// the arm `(_, !b) -> b` becomes, and a loop through one mustn't keep its frames.
+fn Code.add_let(edit self, value: Expr, body: Expr, edit frame: Frame, position: Position) {
+  if body is :variable(slot) and slot == frame.variables.size {
+    return @add(value, edit frame, position)
+  }
+
+  @add(value, edit frame, :inner)
+  frame.height -= 1
+  @add_with(1, body, edit frame, position)
+}
+
+// Adds an expression whose value the next instruction will pop and inspect.
+fn Code.add_subject(edit self, subject: Expr, edit frame: Frame) {
   @add(subject, edit frame, :inner)
   frame.height -= 1
-  @reserve(frame)
 }
 
 // Adds the second of two paths from a test, and returns where it starts. The first jumps over it.
@@ -208,8 +212,18 @@ fn Code.emit(edit self, instruction: Instruction, frame: Frame) {
   @liveness.note_instruction()
 }
 
-// Adds a placeholder for an instruction whose target isn't known yet.
+// Emits the instruction that gives an expression its value.
+fn Code.emit_last(edit self, instruction: Instruction, frame: Frame, position: Position) {
+  @emit(instruction, frame)
+  @leave_if_tail(frame, position)
+}
+
+fn Code.leave_if_tail(edit self, frame: Frame, position: Position) {
+  if position is :tail { @emit(:leave, frame) }
+}
+
+// Returns the position of a new instruction, for the caller to fill in.
 fn Code.reserve(edit self, frame: Frame) -> Size {
-  @emit(:leave, frame)
+  @emit(:reserved, frame)
   @instructions.size - 1
 }

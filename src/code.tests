@@ -1,4 +1,5 @@
 import ./parser
+import ./samples
 
 fn instructions(source: Str) -> List<Instruction> {
   compile(parser.parse(source, :eager)).instructions
@@ -9,8 +10,25 @@ test "only a call in tail position replaces its frame" {
 }
 
 test "a variable is found above the values that are waiting for it" {
-  expect instructions("fun f(x) = x + (let y = 1 in y)")
-    == [:load(0), :push(:number(1)), :load(2), :unbind(1), :operate(:add), :leave]
+  expect instructions("fun f(x) = x + (let y = 1 in [y])") == [
+    :load(0),
+    :push(:number(1)),
+    :load(2),
+    :push(:empty),
+    :join(:cell),
+    :unbind(1),
+    :operate(:add),
+    :leave,
+  ]
+}
+
+test "a `let` whose body is its own variable is just its value" {
+  expect instructions("fun f(x) = let y = f(x) in y") == [:load(0), :tail_call(0, 1)]
+  expect instructions("fun f(x) = x + (let y = 1 in y)") == instructions("fun f(x) = x + 1")
+}
+
+test "every instruction that was reserved is filled in" (seed: u64) {
+  expect not compile(samples.program(seed, :eager)).instructions.has(:reserved)
 }
 
 test "a delay captures only what it uses" {

@@ -195,6 +195,7 @@ inline fn Machine.step(edit self) {
     :force => @force(@pop(), :inner)
     :tail_force => @force(@pop(), :tail)
     :error(message) => fail Fault.error(@code.messages[message])
+    :reserved => panic("each jump is filled in before its code is run")
   }
 }
 
