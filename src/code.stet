@@ -53,10 +53,9 @@ pub fn compile(program: Program) -> Code {
   for id, function in program.functions {
     code.entries.push(code.instructions.size)
     var frame = Frame { activity: :call(id), variables: [], height: 0 }
-    match uses.drop_arguments(function) {
-      some(body) => code.add_with(function.parameters.size, body, edit frame, :tail)
-      none => code.add_with(function.parameters.size, function.body, edit frame, :tail)
-    }
+    rewritten = uses.drop_arguments(function)
+    body: read Expr = rewritten else function.body
+    code.add_with(function.parameters.size, body, edit frame, :tail)
   }
 
   code.liveness.finish()
