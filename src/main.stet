@@ -10,6 +10,7 @@ import ./printer
 import ./report { Both }
 import ./sites
 import ./solver { analyze }
+import ./source { Source }
 import ./syntax { Dialect, FunctionId, Program }
 import ./translation { translate }
 
@@ -40,7 +41,7 @@ table Problem | exit_code: u8 {
 
 data Failure { problem: Problem, message: Text, details: List<Text> = [] }
 
-data Source { text: Text, parsed: Parsed }
+data Loaded { source: Source, parsed: Parsed }
 
 fn main() -> u8 {
   command = cli.read<Command>("needful") catch e { return cli.report(e) }
@@ -118,38 +119,34 @@ fn print_report(program: Program, numbers: [Int], limits: Limits) {
   print(report.delays_table(eager, Both { plain, analyzed }))
 }
 
-fn print_delays(source: Source, numbers: [Int], options: CompileOptions, limits: Limits) {
+fn print_delays(loaded: Loaded, numbers: [Int], options: CompileOptions, limits: Limits) {
   // The rows and their counts are both those of what `compile` gives.
   claim before sites.find(eager, _) { compile(_, options) returned eager }
   claim before machine.run(eager, _, inputs, _, _) {
     compile(_, options) returned eager and inputs == numbers
   }
 
-  Parsed { program, place_offsets } = source.parsed
+  Parsed { program, places } = loaded.parsed
   entry = find_main(program, numbers) else fail no_main()
   eager = compile(program, options)
   ended = machine.run(eager, entry, numbers, limits.max_calls, _ => {})
-  print(
-    report.sites_table(source.text, eager, sites.find(eager, place_offsets), ended.counts.tallies)
-  )
+  print(report.sites_table(loaded.source, eager, sites.find(eager, places), ended.counts.tallies))
   if ended.error is some(error) { fail run_failure(eager, error) }
 }
 
-fn load(file: cli.FileOrDash, dialect: Dialect) -> Source {
+fn load(file: cli.FileOrDash, dialect: Dialect) -> Loaded {
   bytes = io.reader_or_stdin(file.path()).read_all() catch e {
     fail Failure { problem: :usage, message: "{e}" }
   }
 
   text = bytes.utf8() else fail Failure { problem: :program, message: "{file.text()} isn't UTF-8" }
-
-  // From here on, only a line feed ends a line.
-  source = text.trim_prefix("\u{feff}").replace("\r\n", "\n").replace("\r", "\n")
+  source = Source(text)
   parsed = parser.parse_with_places(source, dialect) catch e {
-    at = scan.position(source, e.offset)
+    at = scan.position(source.text, e.offset)
     fail Failure { problem: :program, message: "{file.text()}:{at.line}:{at.column}: {e.message}" }
   }
 
-  Source { text: source, parsed }
+  Loaded { source, parsed }
 }
 
 // Fails if `main` doesn't take these numbers, or if there are numbers and no `main` to take them.

@@ -1,4 +1,6 @@
 // Reads a lazy or an eager program, and resolves its names.
+import ./places { Places }
+import ./source { Source }
 import ./syntax {
   Binder, Dialect, Expr, Function, FunctionId, Level, Names, Operator, Program, Shape, names_of,
 }
@@ -17,9 +19,6 @@ data Signature { id: FunctionId, parameter_count: Size }
 
 data Pattern { first: Binder, second: Binder }
 
-// Where an expression begins, in the text and among the places.
-data Start { offset: Size, places_before: Size }
-
 type Parser {
   dialect: Dialect,
   tokens: List<Token>,
@@ -27,29 +26,22 @@ type Parser {
   signatures: Map<Text, Signature> = Map(),
   scope: List<Text> = [],
   nesting: Size = 0,
-  place_offsets: List<Size> = [],
+  places: Places = Places(),
 }
 
-// The tree is the same however its text is laid out, so positions are kept beside it.
-pub data Parsed {
-  program: Program,
+pub data Parsed { program: Program, places: Places }
 
-  // Where each argument, value of a `let` and part of a pair or a list cell begins, in the order
-  // that the printer would write them.
-  place_offsets: List<Size>,
+pub fn parse(text: Str, dialect: Dialect) -> Program {
+  parse_with_places(Source(text), dialect).program
 }
 
-pub fn parse(source: Str, dialect: Dialect) -> Program {
-  parse_with_places(source, dialect).program
-}
-
-pub fn parse_with_places(source: Str, dialect: Dialect) -> Parsed {
+pub fn parse_with_places(source: Source, dialect: Dialect) -> Parsed {
   var parser = Parser { dialect, tokens: tokens.split(source) }
   parser.declare_functions()
 
   var functions = List<Function>()
   while parser.next().kind is not :end { functions.push(parser.function()) }
-  Parsed { program: Program { functions }, place_offsets: parser.place_offsets }
+  Parsed { program: Program { functions }, places: parser.places }
 }
 
 // Reads every heading first, so that a function can call one that comes after it.
@@ -105,24 +97,20 @@ fn Parser.expression(edit self, loosest: Level) -> Expr {
 
 // Reads an expression that a translation might delay.
 fn Parser.place(edit self, loosest: Level) -> Expr {
-  @note_place()
-  @expression(loosest)
+  start = @next().offset
+  expr = @expression(loosest)
+  @places.note(expr, start)
+  expr
 }
 
-fn Parser.note_place(edit self) { @place_offsets.push(@next().offset) }
-
-fn Parser.here(self) -> Start {
-  Start { offset: @next().offset, places_before: @place_offsets.size }
-}
-
-// Reads the second part of a pair or a list cell. Only now is the first known to be a place.
-fn Parser.join(edit self, shape: Shape, start: Start, take first: Expr, loosest: Level) -> Expr {
-  @place_offsets.insert(start.places_before, start.offset)
+// Reads the second part of a pair or a list cell, given the first and the offset where it began.
+fn Parser.join(edit self, shape: Shape, start: Size, take first: Expr, loosest: Level) -> Expr {
+  @places.note(first, start)
   :join(shape, first, @place(loosest))
 }
 
 fn Parser.operators(edit self, loosest: Level) -> Expr {
-  start = @here()
+  start = @next().offset
   var left = @operand()
   loop {
     if @eat_at("or", :either, loosest) {
@@ -203,7 +191,7 @@ fn Parser.variable_or_call(edit self) -> Expr {
 }
 
 fn Parser.group_or_pair(edit self) -> Expr {
-  start = @here()
+  start = @next().offset
   var expr = @expression(:open)
   if @eat(",") { expr = @join(:pair, start, expr, :open) }
   @skip(")")
@@ -212,11 +200,7 @@ fn Parser.group_or_pair(edit self) -> Expr {
 
 fn Parser.list(edit self) -> Expr {
   var items = List<Expr>(), list = Expr.constant(:empty)
-  while @has_item(items.size, "]") {
-    items.push(@place(:open))
-    @note_place()  // the rest of the list
-  }
-
+  while @has_item(items.size, "]") { items.push(@place(:open)) }
   while items.pop() is some(item) { list = :join(:cell, item, list) }
   list
 }
@@ -254,16 +238,13 @@ fn Parser.case_arms(edit self) -> Expr {
     return :split_list(subject, if_empty, pattern.names(), @arm(pattern))
   }
 
-  cell_start = @place_offsets.size
+  cell_start = @places.offsets.size
   pattern = @pattern("::")
   if_cell = @arm(pattern)
-  empty_start = @place_offsets.size
+  empty_start = @places.offsets.size
   @skip("|")
   if_empty = @empty_arm()
-
-  // The printer would write the empty arm first.
-  empty_places = @place_offsets.split_off(empty_start)
-  @place_offsets.replace_range(cell_start, cell_start, empty_places)
+  @places.swap(cell_start, empty_start)
   :split_list(subject, if_empty, pattern.names(), if_cell)
 }
 
@@ -278,7 +259,6 @@ fn Parser.arm(edit self, pattern: Pattern) -> Expr {
   @skip("->")
   parts = [pattern.first, pattern.second]
   marked = parts.filter(part => part.is_marked)
-  for _ in marked { @note_place() }
   var body = @expression_with(names_of(parts) + names_of(marked))
   for index, part in reverse parts {
     if part.is_marked { body = :bind(part, :variable(@scope.size + index), body) }

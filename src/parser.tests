@@ -24,6 +24,8 @@ test "a name means its nearest binding, and a `let` doesn't see itself" {
     == :split_pair(:variable(0), Names { first: "_", second: "b" }, :variable(4))
 }
 
+expect body_of("a # one\r+ b # two\r\n+ c") == body_of("a + b + c")
+
 test "a function can call a later one" {
   expect parse("fun f() = g(1) fun g(x) = x", :lazy).functions[0].body
     == :call(1, [:constant(:number(1))])
@@ -124,8 +126,8 @@ test "an eager program may be twice as deep, with parentheses at every level" {
   expect parse(source, :eager).functions.size == 1
 }
 
-// Each place where one expression can be inside another, marked by `@`.
-const places: List<Text> = [
+// Each hole where one expression can be inside another, marked by `@`.
+const holes: List<Text> = [
   "@ + a",
   "a + @",
   "a < @",
@@ -153,18 +155,18 @@ const places: List<Text> = [
   "case a of [] -> a | b :: c -> @",
 ]
 
-fn nested(place: Str, depth: Int) -> Text {
-  (before, after) = place.cut('@')
+fn nested(hole: Str, depth: Int) -> Text {
+  (before, after) = hole.cut('@')
   opening = "{before}(".repeat(depth - 1)
-  closing = "){after else panic("a place is marked")}".repeat(depth - 1)
+  closing = "){after else panic("a hole is marked")}".repeat(depth - 1)
   "fun f(a) = {opening}a{closing}"
 }
 
 test "every kind of expression may nest as deeply as its language allows, and no deeper" {
   (dialect, limit) = each((Dialect.lazy, 2_000), (Dialect.eager, 4_000))
-  eager_places: List<Text> = if dialect is :eager { ["delay(@)", "force(@)"] } else { [] }
-  for place in places + eager_places {
-    expect parse(nested(place, limit), dialect).functions.size == 1
-    expect parse(nested(place, limit + 1), dialect) fails SyntaxError { offset: 4, .. }
+  eager_holes: List<Text> = if dialect is :eager { ["delay(@)", "force(@)"] } else { [] }
+  for hole in holes + eager_holes {
+    expect parse(nested(hole, limit), dialect).functions.size == 1
+    expect parse(nested(hole, limit + 1), dialect) fails SyntaxError { offset: 4, .. }
   }
 }

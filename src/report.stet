@@ -7,6 +7,7 @@ import ./machine { Counts }
 import ./needs { Analysis }
 import ./printer
 import ./sites { Site }
+import ./source { Source }
 import ./syntax { Expr, FunctionId, Program }
 import ./trail { Trail }
 
@@ -70,14 +71,14 @@ fn delays_in(expr: Expr) -> Int {
 }
 
 // Has a row for each delay of the translation. `sites` and `tallies` are both in order of DelayId.
-pub fn sites_table(source: Str, translation: Program, sites: [Site], tallies: [Tally]) -> Text {
+pub fn sites_table(source: Source, translation: Program, sites: [Site], tallies: [Tally]) -> Text {
   require sites.size == tallies.size
 
   // Sorting is stable, and a delay's id is lower than the ids of those inside it.
   var ids = List.filled_by(sites.size, id => id)
   ids.sort_by(id => (-tallies[id].most_unforced, sites[id].offset))
 
-  at = positions(source, sites.map(site => site.offset))
+  at = positions(source.text, sites.map(site => site.offset))
   var rows: List<List<Text>> = [["at", "in", "for", "created", "computed", "most unforced"]]
   for id in ids {
     (site, tally) = (sites[id], tallies[id])

@@ -1,7 +1,5 @@
 // Says where in the lazy program each delay of its translation came from.
-//
-// A place is an argument, the value of a `let`, or a part of a pair or a list cell. A translation
-// has the same places as its lazy program, in the same order, and only writes a delay at a place.
+import ./places { Places, has_work }
 import ./syntax { Expr, FunctionId, Program, Shape }
 
 // A delay that's written: where its expression begins, the function that it's in, and what it's
@@ -16,10 +14,10 @@ type Finder {
 }
 
 // Returns the site of each DelayId, given where the parser found the lazy program's places.
-pub fn find(translation: Program, place_offsets: [Size]) -> List<Site> {
-  var finder = Finder { program: translation, place_offsets }
+pub fn find(translation: Program, places: Places) -> List<Site> {
+  var finder = Finder { program: translation, place_offsets: places.offsets }
   for id, function in translation.functions { finder.search(function.body, id) }
-  if finder.next_place != place_offsets.size { panic("a translation keeps every place") }
+  if finder.next_place != places.offsets.size { panic("a translation keeps every place") }
   finder.sites
 }
 
@@ -51,11 +49,17 @@ fn Finder.search(edit self, expr: Expr, function: FunctionId) {
 }
 
 fn Finder.search_place(edit self, expr: Expr, function: FunctionId, purpose: Str) {
-  offset = @place_offsets[@next_place]
-  @next_place += 1
-  :delay(work) = expr else return @search(expr, function)
-  @sites.push(Site { offset, function, purpose })
-  @search(work, function)
+  if expr is :delay(work) {
+    // A delay's id comes before those that are inside it, but its place comes after theirs.
+    id = @sites.size
+    @sites.push(Site { offset: 0, function, purpose })
+    @search(work, function)
+    @sites[id].offset = @place_offsets[@next_place]
+  } else {
+    @search(expr, function)
+  }
+
+  if has_work(expr) { @next_place += 1 }
 }
 
 table purposes(shape: Shape) -> (Str, Str) {

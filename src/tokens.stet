@@ -1,5 +1,6 @@
 // Splits a program's text into tokens.
 import scan
+import ./source { Source }
 
 pub type Kind = name | keyword | number | message | symbol | end
 
@@ -23,8 +24,8 @@ const symbols: List<Text> = [
 const word_bytes = ascii_set_where(c => c is 'a'..='z' | 'A'..='Z' | '0'..='9' | '_')
 
 // The last token is always the end.
-pub fn split(source: Str) -> List<Token> {
-  var input = scan.new(source, scan.Comments { line: "#" }), tokens = List<Token>()
+pub fn split(source: Source) -> List<Token> {
+  var input = scan.new(source.text, scan.Comments { line: "#" }), tokens = List<Token>()
   while input.skip_to_token() is not none {
     offset = input.offset()
     kind = eat_token(edit input) catch Unreadable(problem) {
@@ -34,7 +35,7 @@ pub fn split(source: Str) -> List<Token> {
     tokens.push(Token { kind, text: input.text_since(offset), offset })
   }
 
-  tokens.push(Token { kind: :end, text: "", offset: source.trim_end().size })
+  tokens.push(Token { kind: :end, text: "", offset: source.text.trim_end().size })
   tokens
 }
 
@@ -71,12 +72,12 @@ pub fn Token.description(self) -> Text {
 }
 
 test "tokens are split without spaces, and comments are skipped" {
-  found = split("if x1<=-20#no\n::\"a # b\"")
+  found = split(Source("if x1<=-20#no\n::\"a # b\""))
   expect found.map(token => token.text) == ["if", "x1", "<=", "-", "20", "::", "\"a # b\"", ""]
   expect found.map(token => token.kind)
     == [:keyword, :name, :symbol, :symbol, :number, :symbol, :message, :end]
 }
 
-expect split("1 2x") fails SyntaxError { offset: 2, .. }
-expect split("a \"b\nc\"") fails SyntaxError { offset: 2, .. }
-expect split("a é") fails SyntaxError { offset: 2, .. }
+expect split(Source("1 2x")) fails SyntaxError { offset: 2, .. }
+expect split(Source("a \"b\nc\"")) fails SyntaxError { offset: 2, .. }
+expect split(Source("a é")) fails SyntaxError { offset: 2, .. }

@@ -5,6 +5,7 @@ import ./parser
 import ./printer
 import ./samples
 import ./solver
+import ./source { Source }
 import ./tokens
 
 const helpers = "fun first(a, b) = a  fun g(x) = x"
@@ -143,7 +144,7 @@ test "translations obey marks as a lazy interpreter does" (seed: u64, input: u8)
 }
 
 fn without_marks(program: Program) -> Program {
-  words = tokens.split(printer.program_text(program)).map(token => token.text)
+  words = tokens.split(Source(printer.program_text(program))).map(token => token.text)
   parser.parse(words.filter(word => word != "!").join(" "), :lazy)
 }
 
@@ -175,7 +176,8 @@ test "many of the random programs return a value, and are helped by the analysis
 
 // Returns a random program's text, with one token left out or replaced by another of them.
 fn mistyped(seed: u64) -> Text {
-  var words = tokens.split(printer.program_text(samples.program(seed))).map(token => token.text)
+  var words =
+    tokens.split(Source(printer.program_text(samples.program(seed)))).map(token => token.text)
   var rng = random.new(seed)
   words[rng.below(words.size)] = if rng.below(5) == 0 { "" } else { words[rng.below(words.size)] }
   words.join(" ")
