@@ -87,7 +87,7 @@ fn compile(program: Program, options: CompileOptions) -> Program {
 fn print_report(program: Program, numbers: [Int], limits: Limits) {
   // Only translations are run, and the counts "with analysis" are those of the one that's printed.
   claim before run(eager, _, inputs, _) { translate returned eager and inputs == numbers }
-  claim before report.delays_table(eager, runs) {
+  claim before report.totals_table(eager, runs) {
     printer.program_text(eager.analyzed) called
       and if runs is some(counts) {
         last run(eager.analyzed, _, _, _) returned (_, ran) and ran == counts.analyzed
@@ -101,11 +101,11 @@ fn print_report(program: Program, numbers: [Int], limits: Limits) {
   // These come before the runs, which may never end.
   print(report.section("Needs", report.needs_table(analysis)))
   print(report.section("Eager program", printer.program_text(eager.analyzed)))
-  some(function) = entry else return print(report.delays_table(eager, none))
+  some(function) = entry else return print(report.totals_table(eager, none))
 
   // The plain translation goes first, since its error is the one that the lazy program has.
   (value, plain) = run(eager.plain, function, numbers, limits) catch failure {
-    print(report.delays_table(eager, none))
+    print(report.totals_table(eager, none))
     fail failure
   }
 
@@ -116,7 +116,7 @@ fn print_report(program: Program, numbers: [Int], limits: Limits) {
 
   if analyzed_value != value { panic("the analysis changed the program's value") }
   print(report.section("Value", value))
-  print(report.delays_table(eager, Both { plain, analyzed }))
+  print(report.totals_table(eager, Both { plain, analyzed }))
 }
 
 fn print_delays(loaded: Loaded, numbers: [Int], options: CompileOptions, limits: Limits) {
@@ -130,7 +130,7 @@ fn print_delays(loaded: Loaded, numbers: [Int], options: CompileOptions, limits:
   entry = find_main(program, numbers) else fail no_main()
   eager = compile(program, options)
   ended = machine.run(eager, entry, numbers, limits.max_calls, _ => {})
-  print(report.sites_table(loaded.source, eager, sites.find(eager, places), ended.counts.tallies))
+  print(report.delays_table(loaded.source, eager, sites.find(eager, places), ended.counts.tallies))
   if ended.error is some(error) { fail run_failure(eager, error) }
 }
 

@@ -40,8 +40,8 @@ fn needs_of(analysis: Analysis, id: FunctionId) -> Text {
   if analysis.never_returns(id) { "needs {needed} (it never returns)" } else { "needs {needed}" }
 }
 
-// `runs` is none if the translations weren't run to the end.
-pub fn delays_table(programs: Both<Program>, runs: Both<Counts>?) -> Text {
+// The table that ends a report. `runs` is none if the translations weren't run to the end.
+pub fn totals_table(programs: Both<Program>, runs: Both<Counts>?) -> Text {
   var rows: List<List<Text>> = [
     ["Delays", "without analysis", "with analysis"],
     row("written in the program", programs, delays_written),
@@ -70,8 +70,9 @@ fn delays_in(expr: Expr) -> Int {
   count
 }
 
-// Has a row for each delay of the translation. `sites` and `tallies` are both in order of DelayId.
-pub fn sites_table(source: Source, translation: Program, sites: [Site], tallies: [Tally]) -> Text {
+// The table that the command `delays` prints, with a row for each delay of the translation.
+// `sites` and `tallies` are both in order of DelayId.
+pub fn delays_table(source: Source, translation: Program, sites: [Site], tallies: [Tally]) -> Text {
   require sites.size == tallies.size
 
   // Sorting is stable, and a delay's id is lower than the ids of those inside it.
