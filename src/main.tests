@@ -5,19 +5,15 @@ import ./samples
 
 fn with_tool(scene: fn()) { scenarios.run(main, autostart: false, scene) }
 
-fn failure(exit_code: u8, message: Str) -> CommandResult {
-  CommandResult { exit_code, stderr: "needful: {message}\n" }
+// `trail` is the lines that follow the error, without their indent.
+fn failure(exit_code: u8, message: Str, trail: [Str] = [], stdout: Str = "") -> CommandResult {
+  lines = trail.map(line => "  {line}\n").join("")
+  CommandResult { exit_code, stdout, stderr: "needful: {message}\n{lines}" }
 }
 
-fn failed_run(message: Str, details: [Str]) -> CommandResult {
-  failure(1, message + details.map(line => "\n  {line}").join(""))
-}
-
-const sum = """
-  fun main(n) = sum(upto(1, n), 0)
-  fun upto(low, high) = if low > high then [] else low :: upto(low + 1, high)
-  fun sum(xs, total) = case xs of [] -> total | x :: rest -> sum(rest, total + x)
-  """
+const sum: Str = embed "../examples/sum.lazy"
+const mean: Str = embed "../examples/mean.lazy"
+const seconds: Str = embed "../examples/seconds.lazy"
 
 test "report prints the needs, the translation, the value and the delays" with scenarios {
   expected = """
@@ -95,7 +91,7 @@ test "report gives the error that the lazy program has" with scenarios {
   source = "fun main() = f(spin())  fun f(x) = error(\"first\") + x  fun spin() = spin()"
   with_tool(() => {
     result = run_command("report -", input: source)
-    expect result.exit_code == 1 and result.stderr == "needful: in `f`: first\n  from `main`\n"
+    expect result == failure(1, "in `f`: first", ["from `main`"], result.stdout)
     expect result.stdout.contains("fun main() = f(spin())")
   })
 }
@@ -106,9 +102,8 @@ test "report runs `main` wherever it stands, and stops at its limit on calls" wi
     expect run_command("report - 2 --max-calls 3", input: source).stdout.contains("Value\n  8\n")
 
     stopped = run_command("report - 3 --max-calls 3", input: source)
-    expect stopped.exit_code == 1
-    expect stopped.stderr
-      == "needful: in `count`: stopped after 3 calls\n  from `count` (2 times)\n  from `main`\n"
+    trail = ["from `count` (2 times)", "from `main`"]
+    expect stopped == failure(1, "in `count`: stopped after 3 calls", trail, stopped.stdout)
     expect stopped.stdout.ends_with("written in the program                 1              0\n")
   })
 }
@@ -177,19 +172,12 @@ test "marked arguments are computed from left to right, before the body" with sc
     """
   with_tool(() => {
     expect run_command("report - 0", input: source)
-      == CommandResult { ..failure(1, "in `main`: division by zero"), stdout: expected }
+      == failure(1, "in `main`: division by zero", stdout: expected)
   })
 }
 
 test "an arm begins by forcing its marked names" with scenarios {
-  source = """
-    fun main(n) = mean(upto(1, n))
-    fun upto(a, b) = if a > b then [] else a :: upto(a + 1, b)
-    fun mean(xs) = case go(xs, (0, 0)) of (s, c) -> s / c
-    fun go(xs, acc) = case xs of
-      | [] -> acc
-      | x :: r -> case acc of (!s, !c) -> go(r, (s + x, c + 1))
-    """
+  source = mean.replace("case acc of (s, c)", "case acc of (!s, !c)")
   expected = """
     Needs
       main(n)      needs n
@@ -259,23 +247,15 @@ test "the translation without the analysis obeys marks too" with scenarios {
 }
 
 test "delays puts the ones that pile up first" with scenarios {
-  source = """
-    fun main(n) = mean(upto(1, n))
-    fun upto(a, b) = if a > b then [] else a :: upto(a + 1, b)
-    fun mean(xs) = case go(xs, (0, 0)) of (s, c) -> s / c
-    fun go(xs, acc) = case xs of
-      | [] -> acc
-      | x :: r -> case acc of (s, c) -> go(r, (s + x, c + 1))
-    """
   expected = """
     at    in    for               created  computed  most unforced
-    6:44  go    first of a pair     1,000     1,000          1,000
-    6:51  go    second of a pair    1,000     1,000          1,000
-    2:45  upto  rest of a list      1,000     1,000              1
+    7:44  go    first of a pair     1,000     1,000          1,000
+    7:51  go    second of a pair    1,000     1,000          1,000
+    3:45  upto  rest of a list      1,000     1,000              1
 
     """
   with_tool(() => {
-    expect run_command("delays - 1000", input: source) == CommandResult { stdout: expected }
+    expect run_command("delays - 1000", input: mean) == CommandResult { stdout: expected }
   })
 }
 
@@ -316,13 +296,12 @@ test "delays gives the counts so far when the run is stopped" with scenarios {
 
     """
   with_tool(() => {
-    expect run_command("delays - --max-calls 2000", input: source) == CommandResult {
-      ..failed_run("in `loop`: stopped after 2,000 calls", [
-        "from `loop` (1,999 times)",
-        "from `main`",
-      ]),
-      stdout: expected,
-    }
+    expect run_command("delays - --max-calls 2000", input: source) == failure(
+      1,
+      "in `loop`: stopped after 2,000 calls",
+      ["from `loop` (1,999 times)", "from `main`"],
+      expected,
+    )
   })
 }
 
@@ -348,25 +327,24 @@ test "delays computes all of the value, and counts a delay that fails as compute
     """
   with_tool(() => {
     expect run_command("delays - 0", input: "fun main(n) = [n + 1, 1 / n, n + 2]")
-      == CommandResult { ..failure(1, "in `main`: division by zero"), stdout: expected }
+      == failure(1, "in `main`: division by zero", stdout: expected)
 
     header = "at  in  for  created  computed  most unforced\n"
     expect run_command("delays - -1", input: "fun main(n) = [n]")
       == CommandResult { stdout: header }
-    expect run_command("delays -", input: "fun main() = 1 :: 2") == CommandResult {
-      ..failure(1, "expected a list after `::` in the result, but found 2"),
-      stdout: header,
-    }
+    expect run_command("delays -", input: "fun main() = 1 :: 2")
+      == failure(1, "expected a list after `::` in the result, but found 2", stdout: header)
   })
 }
 
 test "an argument that's marked is computed, though its parameter is never used" with scenarios {
   source = "fun main(n) = g(1 / n, 5)\nfun g(!unused, t) = t\n"
   with_tool(() => {
-    expect run_command("delays - 0", input: source) == CommandResult {
-      ..failure(1, "in `main`: division by zero"),
+    expect run_command("delays - 0", input: source) == failure(
+      1,
+      "in `main`: division by zero",
       stdout: "at  in  for  created  computed  most unforced\n",
-    }
+    )
   })
 }
 
@@ -521,58 +499,19 @@ test "a mistake in a program exits with 1" with scenarios {
     expect run_command("run -", input: "fun main() = error(\"oh no\")")
       == failure(1, "in `main`: oh no")
     expect run_command("run - --max-calls 9", input: "fun main() = main()")
-      == failed_run("in `main`: stopped after 9 calls", ["from `main` (9 times)"])
+      == failure(1, "in `main`: stopped after 9 calls", ["from `main` (9 times)"])
   })
 }
 
 test "an error is followed by the calls and delays that led to it" with scenarios {
-  source = """
-    fun main() = total(seconds([[1, 2], [3, 4], [5]]), 0)
-
-    fun head(xs) =
-      case xs of
-      | [] -> error("empty list")
-      | x :: _ -> force(x)
-
-    fun tail(xs) =
-      case xs of
-      | [] -> error("empty list")
-      | _ :: r -> force(r)
-
-    fun second(xs) = head(tail(xs))
-
-    fun seconds(rows) =
-      case rows of
-      | [] -> []
-      | row :: rest -> delay(second(force(row))) :: delay(seconds(force(rest)))
-
-    fun total(xs, sum) =
-      case xs of
-      | [] -> sum
-      | x :: r -> total(force(r), sum + force(x))
-    """
-  stderr = """
-    needful: in `head`: empty list
-      from `second`
-      from a delay in `seconds`
-      from `total` (3 times)
-      from `main`
-
-    """
+  trail = ["from `second`", "from a delay in `seconds`", "from `total` (3 times)", "from `main`"]
   with_tool(() => {
-    expect run_command("run -", input: source) == CommandResult { exit_code: 1, stderr }
+    eager = run_command("compile -", input: seconds).stdout
+    expect run_command("run -", input: eager) == failure(1, "in `head`: empty list", trail)
   })
 }
 
 test "report says what led to the error in the translation without the analysis" with scenarios {
-  source = """
-    fun main() = total(seconds([[1, 2], [3, 4], [5]]), 0)
-    fun head(xs) = case xs of [] -> error("empty list") | x :: _ -> x
-    fun tail(xs) = case xs of [] -> error("empty list") | _ :: r -> r
-    fun second(xs) = head(tail(xs))
-    fun seconds(rows) = case rows of [] -> [] | row :: rest -> second(row) :: seconds(rest)
-    fun total(xs, sum) = case xs of [] -> sum | x :: r -> total(r, sum + x)
-    """
   stdout = """
     Needs
       main()          needs nothing
@@ -611,17 +550,16 @@ test "report says what led to the error in the translation without the analysis"
       written in the program                 5              2
 
     """
-  stderr = """
-    needful: in `head`: empty list
-      from `second`
-      from a delay in `seconds`
-      from a delay in `total`
-      from `total` (4 times)
-      from `main`
-
-    """
+  trail = [
+    "from `second`",
+    "from a delay in `seconds`",
+    "from a delay in `total`",
+    "from `total` (4 times)",
+    "from `main`",
+  ]
   with_tool(() => {
-    expect run_command("report -", input: source) == CommandResult { exit_code: 1, stdout, stderr }
+    expect run_command("report -", input: seconds)
+      == failure(1, "in `head`: empty list", trail, stdout)
   })
 }
 
@@ -632,14 +570,10 @@ test "lines in a row become one, and calls that have finished have none" with sc
     fun outer(a, b) = a + b
     fun down(n) = if n == 0 then 1 / n else if n % 3 == 0 then 1 + down(n - 1) else down(n - 1)
     """
-  stderr = """
-    needful: in `down`: division by zero
-      from `down` (1,500 times)
-      from `main`
-
-    """
+  trail = ["from `down` (1,500 times)", "from `main`"]
   with_tool(() => {
-    expect run_command("run - 1500", input: source) == CommandResult { exit_code: 1, stderr }
+    expect run_command("run - 1500", input: source)
+      == failure(1, "in `down`: division by zero", trail)
   })
 }
 
@@ -649,22 +583,20 @@ test "ten lines leave nothing out" with scenarios {
     fun even(n) = if n == 0 then error("ran out") else odd(n - 1)
     fun odd(n) = if n == 0 then error("ran out") else even(n - 1)
     """
-  stderr = """
-    needful: in `odd`: ran out
-      from `even`
-      from `odd`
-      from `even`
-      from `odd`
-      from `even`
-      from `odd`
-      from `even`
-      from `odd`
-      from `even`
-      from `main`
-
-    """
+  trail = [
+    "from `even`",
+    "from `odd`",
+    "from `even`",
+    "from `odd`",
+    "from `even`",
+    "from `odd`",
+    "from `even`",
+    "from `odd`",
+    "from `even`",
+    "from `main`",
+  ]
   with_tool(() => {
-    expect run_command("run - 9", input: source) == CommandResult { exit_code: 1, stderr }
+    expect run_command("run - 9", input: source) == failure(1, "in `odd`: ran out", trail)
   })
 }
 
@@ -675,23 +607,21 @@ test "what comes after ten lines is counted in calls" with scenarios {
     fun ping(k, n) = if k > 0 then ping(k - 1, n) else pong(n)
     fun pong(n) = if n == 0 then error("ran out") else ping(2, n - 1)
     """
-  stderr = """
-    needful: in `pong`: ran out
-      from `ping` (3 times)
-      from `pong`
-      from `ping` (3 times)
-      from `pong`
-      from `ping` (3 times)
-      from `pong`
-      from `ping` (3 times)
-      from `pong`
-      from `ping` (3 times)
-      from `pong`
-      and 70 more
-
-    """
+  trail = [
+    "from `ping` (3 times)",
+    "from `pong`",
+    "from `ping` (3 times)",
+    "from `pong`",
+    "from `ping` (3 times)",
+    "from `pong`",
+    "from `ping` (3 times)",
+    "from `pong`",
+    "from `ping` (3 times)",
+    "from `pong`",
+    "and 70 more",
+  ]
   with_tool(() => {
-    expect run_command("run - 20", input: source) == CommandResult { exit_code: 1, stderr }
+    expect run_command("run - 20", input: source) == failure(1, "in `pong`: ran out", trail)
   })
 }
 
@@ -707,15 +637,10 @@ test "delays says what led to the error, after its table" with scenarios {
     1:27  main  first of a pair         1         1              1
 
     """
-  stderr = """
-    needful: in `main`: division by zero
-      from a delay in `go` (1,000 times)
-      from `main`
-
-    """
+  trail = ["from a delay in `go` (1,000 times)", "from `main`"]
   with_tool(() => {
     expect run_command("delays - 1000", input: source)
-      == CommandResult { exit_code: 1, stdout, stderr }
+      == failure(1, "in `main`: division by zero", trail, stdout)
   })
 }
 
@@ -730,24 +655,22 @@ test "a delay that has ended by forcing the next is still under way" with scenar
     1:37  main  argument b of choose    1,001     1,000              1
 
     """
-  stderr = """
-    needful: in `main`: division by zero
-      from `choose`
-      from `main`
-      from a delay in `main`
-      from `choose`
-      from `main`
-      from a delay in `main`
-      from `choose`
-      from `main`
-      from a delay in `main`
-      from `choose`
-      and 2,992 more
-
-    """
+  trail = [
+    "from `choose`",
+    "from `main`",
+    "from a delay in `main`",
+    "from `choose`",
+    "from `main`",
+    "from a delay in `main`",
+    "from `choose`",
+    "from `main`",
+    "from a delay in `main`",
+    "from `choose`",
+    "and 2,992 more",
+  ]
   with_tool(() => {
     expect run_command("delays - 1000", input: source)
-      == CommandResult { exit_code: 1, stdout, stderr }
+      == failure(1, "in `main`: division by zero", trail, stdout)
   })
 }
 
@@ -792,16 +715,10 @@ test "a refused call isn't under way, and nor is `main` while its value is finis
     fun start(n) = spin(n)
     fun spin(n) = spin(n + 1)
     """
-  stderr = """
-    needful: in `spin`: stopped after 6 calls
-      from `spin` (4 times)
-      from `start`
-      from a delay in `main`
-
-    """
+  trail = ["from `spin` (4 times)", "from `start`", "from a delay in `main`"]
   with_tool(() => {
     expect run_command("run - --max-calls 6", input: source)
-      == CommandResult { exit_code: 1, stderr }
+      == failure(1, "in `spin`: stopped after 6 calls", trail)
   })
 }
 
@@ -811,12 +728,8 @@ test "a failure with nothing else under way has no more lines" with scenarios {
     fun check(n) = n
     fun make(n) = (1, delay(10 / n))
     """
-  stderr = """
-    needful: in `make`: division by zero
-
-    """
   with_tool(() => {
-    expect run_command("run -", input: source) == CommandResult { exit_code: 1, stderr }
+    expect run_command("run -", input: source) == failure(1, "in `make`: division by zero")
   })
 }
 
@@ -826,7 +739,7 @@ test "two delays in one function share a line, and a call of it has its own" wit
     fun f(n) = if n == 0 then force(delay(force(delay(1 + force(delay(1 / n)))))) else f(n - 1)
     """
   with_tool(() => {
-    expect run_command("run -", input: source) == failed_run("in `f`: division by zero", [
+    expect run_command("run -", input: source) == failure(1, "in `f`: division by zero", [
       "from a delay in `f` (2 times)",
       "from `f` (2 times)",
       "from `main`",
