@@ -20,6 +20,8 @@ test "a mistake in a program exits with 1" with scenarios {
     expect run_command("run a.eager") == failure(1, "a.eager:2:7: there's no variable `x`")
     write_file("p.lazy", "fun main(n) = case (n, 1) of (!_, b) -> b\n")
     expect run_command("compile p.lazy") == failure(1, "p.lazy:1:31: `_` can't be marked")
+    expect run_command("compile -", input: "fun main(n) =\n  [n, delay(n + 1)]\n")
+      == failure(1, "-:2:7: `delay` and `force` belong in an eager program, and not in a lazy one")
     expect run_command("run -", input: [255]) == failure(1, "- isn't UTF-8")
     expect run_command("run -") == failure(1, "there's no function `main`")
     expect run_command("run -", input: "fun main() = error(\"oh no\")")
@@ -34,6 +36,8 @@ test "a mistake on the command line exits with 2" with scenarios {
     expect run_command("run x") == failure(2, "\"x\": no such file or folder")
     expect run_command("run -", input: "fun main(n) = n")
       == failure(2, "`main` takes 1 number, but is given 0")
+    expect run_command("delays - 1", input: "fun main(a, b) = [a + b]\n")
+      == failure(2, "`main` takes 2 numbers, but is given 1")
     expect run_command("run - one", input: "fun main(n) = n").exit_code == 2
     expect run_command("--help").stdout.contains("usage")
   })

@@ -65,3 +65,23 @@ test "each delay of a chain gives its value later, without running again" with s
       == CommandResult { stdout: "[49, 50, 51, 52]\n" }
   })
 }
+
+test "a failure at the end of a chain names every link" with scenarios {
+  source = """
+    fun main(n) = let d = delay(pass(delay(last(n)))) in force(d) + 1
+    fun pass(d) = let v = force(d) in v
+    fun last(n) = drop([n, square(n)], 7)
+    fun square(n) = n * n
+    fun drop(_, t) = t
+    """
+  with_tool(() => {
+    expect run_command("run - 3037000500", input: source)
+      == failure(1, "in `square`: a number doesn't fit in 64 bits", [
+        "from `last`",
+        "from a delay in `main`",
+        "from `pass`",
+        "from a delay in `main`",
+        "from `main`",
+      ])
+  })
+}

@@ -132,3 +132,21 @@ test "delays has a row for each delay that compile writes, and they add up to re
     }
   })
 }
+
+test "an argument that's never used still creates its delays" with scenarios {
+  source = """
+    fun main(n) = keep(let a = n + 1 in if a > 0 then (a * 2, [n / 0]) else (0, []), drop(n * n, n - 1))
+    fun keep(!unused, t) = t
+    fun drop(_, t) = t
+    """
+  stdout = """
+    at    in    for                 created  computed  most unforced
+    1:52  main  first of a pair           1         0              1
+    1:60  main  item of a list            1         0              1
+    1:87  main  argument _ of drop        1         0              1
+
+    """
+  with_tool(() => {
+    expect run_command("delays - 3", input: source) == CommandResult { stdout }
+  })
+}

@@ -63,3 +63,26 @@ test "no command can tell how a program's lines end" (seed: u64, dialect: Dialec
     }
   })
 }
+
+test "positions are right among mixed line ends, marks and swapped arms" with scenarios {
+  source = "\u{feff}fun main(n) = split([n + 1, n * 2, error(\"é\"), n - 1], 2) # two\r"
+    + "fun split(xs, k) = case xs of\r\n"
+    + "  | !x :: r -> if k == 1 then (x + k, [x * k]) else split(r, k - 1)\r"
+    + "  | [] -> (k + 1, k - 1 :: [])\n"
+  stdout = """
+    at    in     for                  created  computed  most unforced
+    1:22  main   item of a list             1         1              1
+    1:29  main   item of a list             1         1              1
+    1:36  main   item of a list             1         0              1
+    1:48  main   item of a list             1         0              1
+    3:32  split  first of a pair            1         1              1
+    3:40  split  item of a list             1         1              1
+    3:62  split  argument k of split        1         1              1
+    4:12  split  first of a pair            0         0              0
+    4:19  split  item of a list             0         0              0
+
+    """
+  with_tool(() => {
+    expect run_command("delays - 5", input: source) == CommandResult { stdout }
+  })
+}

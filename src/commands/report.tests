@@ -94,3 +94,88 @@ test "report runs `main` wherever it stands, and stops at its limit on calls" wi
     expect stopped.stdout.ends_with("written in the program                 1              0\n")
   })
 }
+
+test "needs are found through a choice, a swap and a call that never returns" with scenarios {
+  source = """
+    fun pick(c, a, b) = if c then a else b
+    fun both(c, x, y) = let t = x * 2 in pick(c, t, t + y)
+    fun swap(n, a, b) = if n == 0 then a else swap(n - 1, b, a + 1)
+    fun start(n, k) = swap(n, k, k + 1)
+    fun spin(a, _) = spin(a + 1, 0)
+    """
+  stdout = """
+    Needs
+      pick(c, a, b)  needs c
+      both(c, x, y)  needs c, x
+      swap(n, a, b)  needs n
+      start(n, k)    needs n, k
+      spin(a, _)     needs a, _ (it never returns)
+
+    Eager program
+      fun pick(c, a, b) =
+        if c then force(a)
+        else force(b)
+
+      fun both(c, x, y) =
+        let t = x * 2 in
+        pick(c, t, delay(t + force(y)))
+
+      fun swap(n, a, b) =
+        if n == 0 then force(a)
+        else swap(n - 1, b, delay(force(a) + 1))
+
+      fun start(n, k) = swap(n, k, delay(k + 1))
+
+      fun spin(a, _) = spin(a + 1, 0)
+
+    Delays                    without analysis  with analysis
+      written in the program                 6              3
+
+    """
+  with_tool(() => {
+    expect run_command("report -", input: source) == CommandResult { stdout }
+  })
+}
+
+test "the Needs table says that the limit was reached, where that has cost a need" with scenarios {
+  xs = List.filled_by(14, index => "x{index}")
+  heading = "f(n, {xs.join(", ")})"
+  rotated = "f(n, {xs[1..].join(", ")}, x0)"
+  swapped = "f(n, x1, x0, {xs[2..].join(", ")})"
+  start = "fun start(n, a) = f(n{", a".repeat(7)}{", 1".repeat(7)})"
+  source = """
+    {start}
+    fun {heading} = if n then {all_but_one(xs)} else if n then {rotated} else {swapped}
+    """
+  stdout = """
+    Needs
+      {"start(n, a)".pad_end(heading.size)}  needs n
+      {heading}  needs n
+      (the analysis reached its limit, so some needs may be missing)
+
+    Eager program
+      {start}
+
+      fun {heading} =
+        if n then {all_but_one(xs.map(x => "force({x})"))}
+        else if n then {rotated}
+        else {swapped}
+
+    Delays                    without analysis  with analysis
+      written in the program                 0              0
+
+    """
+  with_tool(() => {
+    expect run_command("report -", input: source) == CommandResult { stdout }
+  })
+}
+
+// A sum that can do without any one of the terms, but not without two.
+fn all_but_one(terms: [Text]) -> Text {
+  var text = "0"
+  for at in 1..terms.size {
+    text.add(" + (if n then {terms[at]} else {terms[..at].join(" + ")})")
+  }
+
+  text
+}

@@ -29,3 +29,16 @@ test "what compile prints can be run" with scenarios {
     }
   })
 }
+
+test "every delay in the value is forced, and division rounds down" with scenarios {
+  source = """
+    fun main(a, b) =
+      let d = delay(a / b) in
+      let e = delay(force(d)) in
+      ([e, d, delay(a % b), -a / -b, -9223372036854775808 % -1], delay((e, 1 :: delay([a < b]))))
+    """
+  with_tool(() => {
+    expect run_command("run - -7 2", input: source)
+      == CommandResult { stdout: "([-4, -4, 1, -4, 0], (-4, [1, true]))\n" }
+  })
+}
