@@ -1,6 +1,7 @@
 #!/bin/sh
 # Has $PROGRAM analyze programs that raise many questions.
 set -eu
+. "$(dirname "$0")/helpers.sh"
 
 # Writes a bytecode interpreter with this many opcodes and registers, from a seed. `step` picks a
 # function for each opcode, which sets one register and goes back to `step`. The new value is the
@@ -25,13 +26,13 @@ interpreter() {
 # `go` can't return without `n`, and showing that takes few groups.
 for ops in 32 64 1000; do
   interpreter $ops 16 1 | timeout 30 "$PROGRAM" report - > out
-  grep -q '^  go(c, n)  *needs c, n$' out || { echo "a need was lost, at $ops opcodes"; exit 1; }
+  grep -q '^  go(c, n)  *needs c, n$' out || fail "a need was lost, at $ops opcodes"
   [ "$(grep -c 'its limit' out)" = 0 ]
 done
 
 # Compiles in.lazy to out. Each of these programs takes a second or two at most.
 compile_in_time() {
-  timeout 30 "$PROGRAM" compile in.lazy > out || { echo "too slow, or failed: $1"; exit 1; }
+  timeout 30 "$PROGRAM" compile in.lazy > out || fail "too slow, or failed: $1"
 }
 
 # No register is needed, so each of a thousand opcodes delays its sum.

@@ -1,16 +1,17 @@
 #!/bin/sh
 # Runs long chains of delays, wide programs and the deepest expressions through $PROGRAM.
 set -eu
+. "$(dirname "$0")/helpers.sh"
 
 repeat() { awk -v text="$1" -v count="$2" 'BEGIN { while (count-- > 0) printf "%s", text }'; }
 
-# Checks that a lazy program has this value, both in its report and from each printed translation.
-expect_value() {
+# Checks that in.lazy has this value, both in its report and from each printed translation.
+expect_lazy_value() {
   "$PROGRAM" report in.lazy > report
-  grep -qxF "  $1" report || { echo "no value $1 for: $(head -c 80 in.lazy)"; exit 1; }
+  grep -qxF "  $1" report || fail "no value $1 for: $(head -c 80 in.lazy)"
   for option in "" --no-analysis; do
-    "$PROGRAM" compile $option in.lazy > out.eager
-    [ "$("$PROGRAM" run out.eager)" = "$1" ] || { echo "wrong run: $(head -c 80 in.lazy)"; exit 1; }
+    "$PROGRAM" compile $option in.lazy > in.eager
+    expect_value "$1"
   done
 }
 
@@ -18,11 +19,10 @@ expect_value() {
 expect_deepest() {
   nest() { echo "fun id(x) = x fun main() = $(repeat "$1" "$4")$2$(repeat "$3" "$4")" > in.lazy; }
   nest "$1" "$2" "$3" "$4"
-  expect_value "$5"
+  expect_lazy_value "$5"
   nest "$1" "$2" "$3" $(($4 + 1))
-  code=0
-  "$PROGRAM" compile in.lazy > out 2> err || code=$?
-  [ $code = 1 ] && grep -qF 'more than 2,000 levels deep' err
+  expect_exit 1 "$PROGRAM" compile in.lazy
+  expect_text err 'more than 2,000 levels deep'
 }
 
 expect_deepest 'id(' 7 ')' 1999 7
@@ -38,23 +38,21 @@ expect_deepest 'id(1) :: ' '[]' '' 1998 "[$(repeat '1, ' 1997)1]"
 
 # An eager program may be twice as deep, and the parser's own limit comes before the stack's.
 echo "fun main() = $(repeat '1 + (' 3999)1$(repeat ')' 3999)" > in.eager
-[ "$("$PROGRAM" run in.eager)" = 4000 ]
+expect_value 4000
 for opening in 'drop(' '(1, ' 'force(' 'if true then 1 else ('; do
   echo "fun drop(_) = 7 fun main() = drop($(repeat "$opening" 3998)1$(repeat ')' 3998))" > in.eager
-  [ "$("$PROGRAM" run in.eager)" = 7 ]
+  expect_value 7
 done
 for opening in '(' '(1, ' '1 :: ' '[' 'id(' 'delay(' 'let x = 1 in ' 'case [] of a :: b -> b | [] -> '; do
   echo "fun id(x) = x fun main() = $(repeat "$opening" 20000)" > in.eager
-  code=0
-  "$PROGRAM" run in.eager > out 2> err || code=$?
-  [ $code = 1 ]
-  grep -qF 'more than 4,000 levels deep' err
+  expect_exit 1 "$PROGRAM" run in.eager
+  expect_text err 'more than 4,000 levels deep'
 done
 
 # A million additions wait in one chain, and the result is a list inside 100,000 others.
 echo 'fun main() = count(1000000, 0)
 fun count(n, total) = if n == 0 then total else count(n - 1, total + 1)' > in.lazy
-expect_value 1000000
+expect_lazy_value 1000000
 echo 'fun main() = wrap(100000) fun wrap(n) = if n == 0 then 1 else [wrap(n - 1)]' > in.lazy
 "$PROGRAM" compile in.lazy | "$PROGRAM" run - > out
 [ "$(wc -c < out)" -eq 200002 ]
@@ -65,4 +63,4 @@ awk 'BEGIN {
   for (i = 0; i < 20000; i++) printf "fun f%d(x, y) = f%d(x + 1, y)\n", i, i + 1
   print "fun f20000(x, y) = if x > 0 then x else f0(x, y)"
 }' > in.lazy
-expect_value 20000
+expect_lazy_value 20000

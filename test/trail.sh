@@ -1,12 +1,11 @@
 #!/bin/sh
 # Has $PROGRAM say what led to failures at the end of long, deep and wide runs.
 set -eu
+. "$(dirname "$0")/helpers.sh"
 
 # Runs in.eager with these arguments, and compares its errors with standard input.
 expect_error() {
-  code=0
-  "$PROGRAM" run in.eager "$@" < /dev/null > out 2> err || code=$?
-  [ $code = 1 ] || { echo "exit code $code for: $(head -c 80 in.eager)"; exit 1; }
+  expect_exit 1 "$PROGRAM" run in.eager "$@" < /dev/null
   diff out /dev/null
   diff err -
 }
