@@ -28,16 +28,9 @@ pub type Beliefs {
   parameters: Size,
   room: Size,  // how many more groups of two or more may be assumed
   assumed: List<Assumed> = [],
-  index: List<IndexEntry> = [],  // so that a search needn't step over those that were dropped
+  index: List<IndexEntry> = [],  // only for searches, which needn't step over what was dropped
   ways: List<KnownWay> = [],
 }
-  // The index only follows `is_dropped`, which alone says what stands.
-  claim every entry in @index {
-    entry.id < @assumed.size and not @assumed[entry.id].is_dropped
-  }
-  claim every id, assumed in @assumed {
-    assumed.is_dropped or any entry in @index { entry.id == id }
-  }
 
 // Starts with the best that could be true: that the function never returns, and that it needs each
 // parameter. So any group that's assumed later has two or more, and counts toward the limit.
@@ -102,18 +95,19 @@ pub fn Beliefs.confirm(edit self, id: AssumptionId, take rests_on: List<Assumpti
   @assumed[id].rests_on = rests_on
 }
 
-// Drops each assumption that the way rules out.
+// Drops each assumption that the way rules out. Nothing else drops one, or takes it out of the
+// index.
 pub fn Beliefs.learn(edit self, take slots: Way) {
   way = KnownWay { first_bits: @first_bits(slot => slots.has(slot)), slots }
-  for entry in @index {
-    if (entry.first_bits & way.first_bits) != 0 { continue }
+  @index.retain(entry => {
+    if (entry.first_bits & way.first_bits) != 0 { return true }
     edit assumed = @assumed[entry.id]
-    if assumed.group.any(slot => way.slots.has(slot)) { continue }
+    if assumed.group.any(slot => way.slots.has(slot)) { return true }
     assumed.is_dropped = true
     assumed.rests_on = none
-  }
+    false
+  })
 
-  @index.retain(entry => not @assumed[entry.id].is_dropped)
   @ways.push(way)
 }
 
